@@ -1,0 +1,93 @@
+// The machine's frames, shared by all jobs and replaced by one global clock.
+//
+// The clock doesn't care whose page it takes, which is how jobs come to steal one another's memory.
+import ./page_table { PageTable }
+import ./pages { JobId, Page, PageCount, Positive, Reference }
+
+type FrameId = Size
+
+// What a frame holds. `slot` is the frame's position in its job's `frames`.
+type Tenant { job: JobId, page: Page, slot: u32 }
+
+// A job lists its frames so that parking it needn't search the whole memory.
+type AddressSpace { page_table: PageTable, frames: List<FrameId> = [] }
+
+pub type Memory {
+  pub readonly size: Positive,
+  spaces: List<AddressSpace>,
+  // This grows as frames are first used, so a large machine costs nothing until it's filled.
+  tenants: List<Tenant> = [],
+  released: List<FrameId> = [],
+  hand: FrameId = 0,
+}
+  // Free frames and resident pages always add up to the machine's memory exactly.
+  claim (@size - @tenants.size) + @released.size + resident_pages(@spaces) == @size
+  claim @tenants.size <= @size
+  claim every method { @size == old @size }
+
+spec fn resident_pages(spaces: [AddressSpace]) -> Int {
+  spaces.sum(space => space.page_table.resident_pages())
+}
+
+// `job_pages` has the size of each job's address space.
+pub fn Memory.new(size: Positive, job_pages: [PageCount]) -> Memory {
+  claim result.size == size
+
+  Memory { size, spaces: job_pages.map(pages => AddressSpace { page_table: PageTable(pages) }) }
+}
+
+// Makes a reference, or returns false if that's a page fault.
+pub fn Memory.touch(edit self, job: JobId, reference: Reference) -> Bool {
+  @spaces[job].page_table.touch(reference)
+}
+
+// Gives a frame to a page that faulted. Returns whether a dirty page was evicted to make room.
+pub fn Memory.load(edit self, job: JobId, reference: Reference) -> Bool {
+  is_full = @released.is_empty() and @tenants.size == @size
+  evicted_dirty = is_full and @evict()
+
+  edit space = @spaces[job]
+  tenant = Tenant { job, page: reference.page, slot: u32(space.frames.size) }
+  if @released.pop() is some(frame) {
+    space.frames.push(frame)
+    @tenants[frame] = tenant
+  } else {
+    space.frames.push(@tenants.size)
+    @tenants.push(tenant)
+  }
+
+  space.page_table.map_in(reference)
+  evicted_dirty
+}
+
+// Frees all of a job's frames, and returns how many of them held dirty pages.
+pub fn Memory.release(edit self, job: JobId) -> Size {
+  var dirty_pages = 0
+  while @spaces[job].frames.last() is some(frame) { dirty_pages += Int(@vacate(frame)) }
+  dirty_pages
+}
+
+// Frees the next frame whose page hasn't been used since the hand last passed it, and returns
+// whether that page was dirty. Every frame has to be in use.
+fn Memory.evict(edit self) -> Bool {
+  claim not @released.is_empty()
+
+  loop {
+    frame = @hand
+    @hand = if frame + 1 == @tenants.size { 0 } else { frame + 1 }
+    tenant = @tenants[frame]
+    if not @spaces[tenant.job].page_table.clear_used(tenant.page) { return @vacate(frame) }
+  }
+}
+
+// Frees a frame, and returns whether its page was dirty.
+fn Memory.vacate(edit self, frame: FrameId) -> Bool {
+  claim not @released.is_empty()
+
+  tenant = @tenants[frame]
+  edit space = @spaces[tenant.job]
+  space.frames.swap_remove(tenant.slot)
+  if space.frames.get(tenant.slot) is some(moved) { @tenants[moved].slot = tenant.slot }
+  @released.push(frame)
+  space.page_table.map_out(tenant.page)
+}

@@ -1,0 +1,60 @@
+// One job's page table: a byte of flags for each page, as an MMU would keep them.
+import ./pages { Access, Page, PageCount, Reference }
+
+// The entry of a page that isn't resident is 0.
+const present: u8 = 1
+const used: u8 = 2
+const dirty: u8 = 4
+
+table flags_for(access: Access) -> u8 {
+  :read  => used
+  :write => (used | dirty)
+}
+
+pub type PageTable { entries: List<u8> }
+
+pub spec fn PageTable.resident_pages(self) -> Int { @entries.count(entry => entry != 0) }
+
+pub fn PageTable.new(pages: PageCount) -> PageTable {
+  claim result.resident_pages() == 0
+
+  PageTable { entries: List.filled(pages, u8(0)) }
+}
+
+// Makes a reference, or returns false if that's a page fault.
+pub fn PageTable.touch(edit self, reference: Reference) -> Bool {
+  claim @resident_pages() == (old self).resident_pages()
+
+  entry = @entries[reference.page]
+  if entry == 0 { return false }
+  @entries[reference.page] = entry | flags_for(reference.access)
+  true
+}
+
+// Makes a page resident, and completes the reference that faulted on it.
+pub fn PageTable.map_in(edit self, reference: Reference) {
+  claim @resident_pages() == (old self).resident_pages() + 1
+
+  if @entries[reference.page] != 0 { panic("only a page that faulted is loaded") }
+  @entries[reference.page] = present | flags_for(reference.access)
+}
+
+// Returns whether the page had been written to.
+pub fn PageTable.map_out(edit self, page: Page) -> Bool {
+  claim @resident_pages() == (old self).resident_pages() - 1
+
+  entry = @entries[page]
+  if entry == 0 { panic("a page that has a frame is resident") }
+  @entries[page] = 0
+  (entry & dirty) != 0
+}
+
+// Returns whether the page had been used since the last call.
+pub fn PageTable.clear_used(edit self, page: Page) -> Bool {
+  claim @resident_pages() == (old self).resident_pages()
+
+  entry = @entries[page]
+  if (entry & used) == 0 { return false }
+  @entries[page] = present | (entry & dirty)
+  true
+}
