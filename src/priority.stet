@@ -1,0 +1,52 @@
+// Who goes out first, and who comes back first.
+//
+// A job's weight is its importance for each page that it needs, and a parked job's urgency is its
+// weight times its time out. These fractions are compared exactly, by cross-multiplying.
+import ./pages { JobId, PageCount, Ticks }
+import ./workload { Importance }
+
+// A job as the scheduler sees it. `since` is when it last arrived, was parked or returned.
+pub data Standing {
+  job: JobId,
+  importance: Importance,
+  since: Ticks,
+  estimate: PageCount = 0,  // This is 0 until the job's first sample.
+  has_returned: Bool = false,
+}
+
+// The lighter job leaves first. Of equals, it's the one that's been in longer, or the later job.
+pub fn leaves_before(a: Standing, b: Standing) -> Bool {
+  (i128(a.importance) * b.estimate, a.since, b.job)
+    < (i128(b.importance) * a.estimate, b.since, a.job)
+}
+
+// The more urgent job returns first. Of equals, it's the one that's been out longer, or the earlier
+// job.
+pub fn returns_before(a: Standing, b: Standing, now: Ticks) -> Bool {
+  (weighted_wait(b, now) * a.estimate, a.since, a.job)
+    < (weighted_wait(a, now) * b.estimate, b.since, b.job)
+}
+
+fn weighted_wait(parked: Standing, now: Ticks) -> i128 {
+  i128(parked.importance) * (now - parked.since)
+}
+
+// Chooses the lightest jobs that free `needed` pages between them, or all if that's too few.
+pub fn choose_to_park(take candidates: List<Standing>, needed: Int) -> List<Standing> {
+  claim every job in result { (old candidates).has(job) }
+
+  candidates.sort_with(leaves_before)
+  var count = 0, surplus = -needed
+  while surplus < 0 and count < candidates.size {
+    surplus += candidates[count].estimate
+    count += 1
+  }
+
+  // The last job may free so much that some of the earlier ones can stay after all.
+  var chosen = List<Standing>()
+  for job in reverse candidates[..count] {
+    if job.estimate <= surplus { surplus -= job.estimate } else { chosen.push(job) }
+  }
+
+  chosen.reversed()
+}
