@@ -1,0 +1,65 @@
+// 100 frames and a stay of 50, with a job for each (estimate, importance), all started at tick 0.
+fn scheduler_with(jobs: [(PageCount, Importance)]) -> Scheduler {
+  var scheduler = Scheduler(100, 50)
+  for job, (estimate, importance) in jobs {
+    scheduler.admit(job, importance, 0)
+    scheduler.set_estimate(job, estimate)
+  }
+
+  scheduler
+}
+
+fn Scheduler.decisions(edit self, now: Ticks) -> Text {
+  @review(now).map(move => "{move.action.name} {move.job}").join(", ")
+}
+
+test "nobody is parked while the estimates fit exactly" {
+  var scheduler = scheduler_with([(60, 1), (40, 1)])
+  expect scheduler.decisions(1) == ""
+  scheduler.set_estimate(1, 41)
+  expect scheduler.decisions(2) == "shed 0"
+}
+
+test "a parked job returns when its pages fit, and not before" {
+  var scheduler = scheduler_with([(60, 1), (50, 1)])
+  expect scheduler.decisions(1) == "shed 0"
+  scheduler.set_estimate(1, 41)
+  expect scheduler.decisions(2) == ""
+  scheduler.set_estimate(1, 40)
+  expect scheduler.decisions(3) == "bring_back 0"
+}
+
+test "a job that's larger than the memory runs alone" {
+  var scheduler = scheduler_with([(300, 1), (200, 1)])
+  expect scheduler.decisions(1) == "shed 0"
+  scheduler.retire(1)
+  scheduler.admit(2, 1, 2)
+  expect scheduler.decisions(2) == ""
+  scheduler.retire(2)
+  expect scheduler.decisions(3) == "bring_back 0"
+  expect scheduler.decisions(999) == ""
+}
+
+test "a job that has returned keeps its place until its stay is over, however it grows" {
+  var scheduler = scheduler_with([(60, 1), (50, 1), (10, 9)])
+  expect scheduler.decisions(1) == "shed 0"
+  scheduler.retire(1)
+  expect scheduler.decisions(10) == "bring_back 0"
+  scheduler.set_estimate(0, 95)
+  var later = copy scheduler
+  expect scheduler.decisions(59) == "shed 2"
+  expect later.decisions(60) == "shed 0"
+}
+
+test "a job isn't parked before its first sample" {
+  var scheduler = scheduler_with([(0, 1), (150, 9)])
+  expect scheduler.decisions(1) == ""
+}
+
+test "a job that finishes while it's parked doesn't return" {
+  var scheduler = scheduler_with([(60, 1), (50, 1)])
+  expect scheduler.decisions(1) == "shed 0"
+  scheduler.retire(0)
+  scheduler.retire(1)
+  expect scheduler.decisions(2) == ""
+}
