@@ -27,6 +27,11 @@ pub fn returns_before(a: Standing, b: Standing, now: Ticks) -> Bool {
     < (weighted_wait(a, now) * b.estimate, b.since, b.job)
 }
 
+// A running job defends its place with the urgency that it would have after one stay out.
+pub fn outranks(parked: Standing, running: Standing, now: Ticks, stay: Ticks) -> Bool {
+  weighted_wait(parked, now) * running.estimate > i128(running.importance) * stay * parked.estimate
+}
+
 fn weighted_wait(parked: Standing, now: Ticks) -> i128 {
   i128(parked.importance) * (now - parked.since)
 }

@@ -4,7 +4,8 @@ import ./priority { Standing }
 import ./workload { Importance }
 
 pub type Action =
-  | shed  // parked because the running jobs need more than the memory
+  | shed        // parked because the running jobs need more than the memory
+  | rotate_out  // parked to give a more urgent job its turn
   | bring_back
 
 // A decision for the kernel to carry out. `demand` is the running jobs' pages after it.
@@ -51,7 +52,9 @@ pub fn Scheduler.review(edit self, now: Ticks) -> List<Move> {
   var moves = List<Move>()
   if @demand > @memory { @shed_load(now, edit moves) }
   while @most_urgent(now) is some(at) {
-    if not @has_room_for(@parked[at]) { break }
+    waiter = @parked[at]
+    if not @has_room_for(waiter) { @make_room_for(waiter, now, edit moves) }
+    if not @has_room_for(waiter) { break }
     @bring_back(at, now, edit moves)
   }
 
@@ -69,6 +72,19 @@ fn Scheduler.shed_load(edit self, now: Ticks, edit moves: List<Move>) {
 
   for leaver in priority.choose_to_park(candidates, @demand - @memory) {
     @park(leaver.job, :shed, now, edit moves)
+  }
+}
+
+// Parks jobs that the waiter outranks, but only if that's enough to let it in.
+fn Scheduler.make_room_for(edit self, waiter: Standing, now: Ticks, edit moves: List<Move>) {
+  candidates = @running.values().filter(standing => {
+    @may_park(standing, now) and priority.outranks(waiter, standing, now, @stay)
+  })
+
+  needed = @demand + waiter.estimate - @memory
+  leavers = priority.choose_to_park(candidates, needed)
+  if leavers.size == @running.size or leavers.sum(leaver => leaver.estimate) >= needed {
+    for leaver in leavers { @park(leaver.job, :rotate_out, now, edit moves) }
   }
 }
 

@@ -63,3 +63,37 @@ test "a job that finishes while it's parked doesn't return" {
   scheduler.retire(1)
   expect scheduler.decisions(2) == ""
 }
+
+test "equal jobs take turns" {
+  var scheduler = scheduler_with([(60, 1), (60, 1), (60, 1)])
+  expect scheduler.decisions(0) == "shed 2, shed 1"
+  expect scheduler.decisions(50) == ""
+  expect scheduler.decisions(51) == "rotate_out 0, bring_back 1"
+  expect scheduler.decisions(100) == ""
+  expect scheduler.decisions(101) == "rotate_out 1, bring_back 2"
+  expect scheduler.decisions(151) == "rotate_out 2, bring_back 0"
+}
+
+test "a job that's three times as important stays three times as long" {
+  var scheduler = scheduler_with([(60, 3), (60, 1)])
+  expect scheduler.decisions(0) == "shed 1"
+  expect scheduler.decisions(150) == ""
+  expect scheduler.decisions(151) == "rotate_out 0, bring_back 1"
+  expect scheduler.decisions(200) == ""
+  expect scheduler.decisions(201) == "rotate_out 1, bring_back 0"
+}
+
+test "a huge job gets the machine to itself in the end, and nobody leaves for it in vain" {
+  var scheduler = scheduler_with([(200, 1), (50, 1), (25, 1)])
+  expect scheduler.decisions(0) == "shed 0"
+  expect scheduler.decisions(400) == ""  // It outranks only job 1 so far.
+  expect scheduler.decisions(401) == "rotate_out 1, rotate_out 2, bring_back 0"
+  expect scheduler.decisions(451) == "rotate_out 0, bring_back 2, bring_back 1"
+}
+
+test "a job that would fit doesn't overtake a more urgent one" {
+  var scheduler = scheduler_with([(100, 90), (80, 20), (10, 1)])
+  expect scheduler.decisions(0) == "shed 2, shed 1"
+  scheduler.set_estimate(0, 50)
+  expect scheduler.decisions(10) == ""
+}
