@@ -7,19 +7,32 @@ import random
 import ./memory { Memory }
 import ./pages { JobId, Reference, Ticks }
 import ./program { Cursor }
-import ./workload { Settings, Workload }
+import ./scheduler { Move, Scheduler }
+import ./working_set { WorkingSet }
+import ./workload { Importance, Settings, Workload }
 
-pub data JobOutcome { finished_at: Ticks = 0, references: Int = 0, faults: Int = 0 }
-pub data Outcome { jobs: List<JobOutcome>, write_backs: Int }
+// Whether the medium-term scheduler gets to park jobs.
+pub type Control = off | on
+
+pub data JobOutcome {
+  finished_at: Ticks = 0,
+  references: Int = 0,
+  faults: Int = 0,
+  times_parked: Int = 0,
+  ticks_parked: Ticks = 0,
+}
+
+pub data Outcome { jobs: List<JobOutcome>, write_backs: Int, moves: List<Move> }
 
 // The run would last beyond the last tick that an Int can hold.
 pub data ClockOverflow {}
 
-pub fn run(workload: Workload) -> Outcome fails ClockOverflow {
+pub fn run(workload: Workload, control: Control) -> Outcome fails ClockOverflow {
   var kernel = Kernel(workload)
   loop {
     kernel.admit_arrivals()
     kernel.finish_load()
+    if control is :on and kernel.is_review_due { kernel.review() }
     kernel.start_load()
 
     next_event = kernel.next_event()
@@ -31,24 +44,35 @@ pub fn run(workload: Workload) -> Outcome fails ClockOverflow {
   }
 
   if kernel.tasks.any(task => task.activity is not :finished) { panic("a job was left behind") }
-  Outcome { jobs: kernel.tasks.map(task => task.outcome), write_backs: kernel.write_backs }
+  Outcome {
+    jobs: kernel.tasks.map(task => task.outcome),
+    write_backs: kernel.write_backs,
+    moves: kernel.moves,
+  }
 }
 
 type Activity = expected | computing | faulted(Reference) | loading | finished
 
 type Task {
   cursor: Cursor,
+  working_set: WorkingSet,
+  // Samples go by the job's own references. By the clock, a job that's waiting would seem to
+  // shrink.
+  until_sample: Int,
+  // A parked job keeps its activity, but is in no queue.
+  parked_since: Ticks? = none,
   activity: Activity = :expected,
   slice_left: Int = 0,
   outcome: JobOutcome = JobOutcome {},
 }
 
-type Arrival { tick: Ticks, job: JobId }
+type Arrival { tick: Ticks, job: JobId, importance: Importance }
 type Load { done_at: Ticks, job: JobId }
 
 type Kernel {
   settings: Settings,
   memory: Memory,
+  scheduler: Scheduler,
   tasks: List<Task>,
   arrivals: Deque<Arrival>,
   now: Ticks = 0,
@@ -57,20 +81,34 @@ type Kernel {
   load: Load? = none,
   disk_idle_at: Ticks = 0,
   write_backs: Int = 0,
+  reviewed_at: Ticks = 0,
+  is_review_due: Bool = false,
+  moves: List<Move> = [],
 }
 
 fn Kernel.new(workload: Workload) -> Kernel {
   Workload { settings, jobs } = workload
+  job_pages = jobs.map(job => program.address_space(job.steps))
   var tasks = List<Task>(), arrivals = List<Arrival>()
   for id, job in jobs {
-    // With a random stream of its own, a job's references don't depend on who else is running.
-    tasks.push(Task { cursor: Cursor(job.steps, random.stream(settings.seed, id)) })
-    arrivals.push(Arrival { tick: job.arrives, job: id })
+    tasks.push(Task {
+      // With a random stream of its own, a job's references don't depend on who else is running.
+      cursor: Cursor(job.steps, random.stream(settings.seed, id)),
+      working_set: WorkingSet(job_pages[id], settings.window),
+      until_sample: settings.sample,
+    })
+
+    arrivals.push(Arrival { tick: job.arrives, job: id, importance: job.importance })
   }
 
   arrivals.sort_by(arrival => arrival.tick)
-  memory = Memory(settings.memory, jobs.map(job => program.address_space(job.steps)))
-  Kernel { settings, memory, tasks, arrivals: Deque.of(arrivals) }
+  Kernel {
+    settings,
+    memory: Memory(settings.memory, job_pages),
+    scheduler: Scheduler(settings.memory, settings.stay),
+    tasks,
+    arrivals: Deque.of(arrivals),
+  }
 }
 
 // When a job next arrives, or the disk next needs attention.
@@ -84,20 +122,28 @@ fn Kernel.next_event(self) -> Ticks? {
 fn Kernel.admit_arrivals(edit self) {
   while @arrivals.first() is some(arrival) and arrival.tick <= @now {
     @arrivals.pop_front()
+    @scheduler.admit(arrival.job, arrival.importance, @now)
     @enter(arrival.job, :computing)
   }
 }
 
-// Runs a job until it faults, finishes or uses up its slice, or until the next event.
+// Runs a job until it faults, finishes or uses up its slice, or until the next sample or event.
 fn Kernel.compute(edit self, job: JobId, next_event: Ticks?) {
   edit task = @tasks[job]
-  var budget = task.slice_left
+  var budget = min(task.slice_left, task.until_sample)
   if next_event is some(tick) { budget = min(budget, tick - @now) }
 
   (made, fault) = task.make_references(job, budget, edit @memory)
   @now = after(@now, made)
   task.outcome.references += made
   task.slice_left -= made
+  task.until_sample -= made
+
+  if task.until_sample == 0 {
+    task.until_sample = @settings.sample
+    @scheduler.set_estimate(job, task.working_set.sample())
+    if @now - @reviewed_at >= @settings.review { @is_review_due = true }
+  }
 
   if fault is some(reference) {
     task.outcome.faults += 1
@@ -121,16 +167,18 @@ fn Task.make_references(
   var made = 0
   while made < budget and @cursor.next() is some(reference) {
     made += 1
+    @working_set.record(reference.page)
     if not memory.touch(job, reference) { return (made, reference) }
   }
 
   (made, none)
 }
 
-// Sets a job's activity, and puts the job at the back of the queue for it.
+// Sets a job's activity, and puts the job at the back of the queue for it, unless it's parked.
 fn Kernel.enter(edit self, job: JobId, activity: Activity) {
   edit task = @tasks[job]
   task.activity = activity
+  if task.parked_since is not none { return }
   match activity {
     :computing => {
       task.slice_left = @settings.slice
@@ -174,6 +222,41 @@ fn Kernel.finish(edit self, job: JobId) {
   @enter(job, :finished)
   @tasks[job].outcome.finished_at = @now
   _ = @memory.release(job)  // Nobody will read its dirty pages, so they aren't written back.
+  @tasks[job].end_parking(@now)
+  @scheduler.retire(job)
+  @is_review_due = true
+}
+
+fn Kernel.review(edit self) {
+  @is_review_due = false
+  @reviewed_at = @now
+  for move in @scheduler.review(@now) {
+    match move.action {
+      :shed | :rotate_out => @park(move.job)
+      :bring_back => @bring_back(move.job)
+    }
+
+    @moves.push(move)
+  }
+}
+
+// The frames are free at once, since any read into one of them queues behind these writes.
+fn Kernel.park(edit self, job: JobId) {
+  @ready.retain(other => other != job)
+  @faulted.retain(other => other != job)
+  @write_back(@memory.release(job))
+  @tasks[job].parked_since = @now
+  @tasks[job].outcome.times_parked += 1
+}
+
+// The job comes back with no frames, and faults its pages in again.
+fn Kernel.bring_back(edit self, job: JobId) {
+  @tasks[job].end_parking(@now)
+  @enter(job, @tasks[job].activity)
+}
+
+fn Task.end_parking(edit self, now: Ticks) {
+  if @parked_since.take() is some(since) { @outcome.ticks_parked += now - since }
 }
 
 fn after(start: Ticks, ticks: Ticks) -> Ticks {

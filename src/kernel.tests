@@ -3,7 +3,8 @@ import ./script
 // Scripts are written on one line here, with a semicolon for each line break.
 fn workload(lines: Str) -> Workload { script.parse(lines.replace(";", "\n")) }
 
-fn uncontrolled(lines: Str) -> Outcome { run(workload(lines)) }
+fn uncontrolled(lines: Str) -> Outcome { run(workload(lines), :off) }
+fn controlled(lines: Str) -> Outcome { run(workload(lines), :on) }
 
 fn Outcome.finishes(self) -> List<Ticks> { @jobs.map(job => job.finished_at) }
 
@@ -38,4 +39,37 @@ test "a run that outlasts the clock fails" {
   expect uncontrolled("disk 1; job a arrives {last - 2}; read 0").finishes() == [last]
   expect uncontrolled("job a arrives {last}; read 0") fails ClockOverflow {}
   expect uncontrolled("disk {last}; job a; read 0") fails ClockOverflow {}
+}
+
+const two_sweeps = "job a; repeat 500; read 0-59; end; job b; repeat 500; read 0-59; end"
+
+test "parking one of two jobs that thrash lets both finish far sooner" {
+  thrashing = uncontrolled("memory 100; {two_sweeps}")
+  outcome = controlled("memory 100; {two_sweeps}")
+  expect thrashing.moves == []
+  for job in 0..2 {
+    expect outcome.jobs[job].references == 30_000
+    expect outcome.jobs[job].finished_at * 10 < thrashing.jobs[job].finished_at
+  }
+}
+
+test "control changes nothing when the jobs fit" {
+  expect controlled("memory 120; {two_sweeps}") == uncontrolled("memory 120; {two_sweeps}")
+}
+
+test "a job that's parked pays for its dirty pages, and takes up its fault when it returns" {
+  // b's second reference, at tick 22, takes the demand to 4 pages. Its dirty page is written from
+  // 31 to 41, after a's read, and then its own two reads follow.
+  outcome = controlled(
+    "memory 3; disk 10; sample 1; review 1; job a importance 2; read 0-1; " + "job b; write 0 1 0"
+  )
+
+  expect outcome.moves == [
+    Move { tick: 22, job: 1, action: :shed, estimate: 2, demand: 2 },
+    Move { tick: 31, job: 1, action: :bring_back, estimate: 2, demand: 2 },
+  ]
+
+  expect outcome.write_backs == 1
+  expect outcome.jobs[1]
+    == JobOutcome { finished_at: 62, references: 3, faults: 3, times_parked: 1, ticks_parked: 9 }
 }
