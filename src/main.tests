@@ -1,0 +1,58 @@
+import server/scenarios { CommandResult, run_command }
+
+// kernel.tests works through this script's controlled run by hand.
+const pair = """
+  memory 3
+  disk 10
+  sample 1
+  review 1
+  job a importance 2
+    read 0-1
+  job b
+    write 0 1 0
+  job late arrives 100
+    read 0
+  """
+
+fn with_tool(scene: fn()) {
+  scenarios.run(main, autostart: false, files: [("pair", pair)], scene)
+}
+
+fn refusal(exit_code: u8, message: Str) -> CommandResult {
+  CommandResult { exit_code, stderr: "sitout: {message}\n" }
+}
+
+const pair_report = """
+  ticks to complete  without control  with control  speedup  times parked  ticks out
+  a                               31            31    1.00x             0          0
+  b                               42            62    0.68x             1          9
+  late                            11            11    1.00x             0          0
+
+  whole machine      without control  with control
+  mean completion                 28            35
+  all done at tick               111           111
+  page faults                      5             6
+  pages written out                0             1
+  processor busy                5.4%          5.4%
+
+  """
+
+test "the report compares the two runs, from a file or standard input" with scenarios {
+  with_tool(() => {
+    expect run_command("pair") == CommandResult { stdout: pair_report }
+    expect run_command("", input: pair) == CommandResult { stdout: pair_report }
+  })
+}
+
+test "a script that can't be read or run is refused" with scenarios {
+  with_tool(() => {
+    expect run_command("x") == refusal(2, "\"x\": no such file or folder")
+    expect run_command("", input: "memory 5") == refusal(1, "the script has no jobs")
+    expect run_command("", input: "\njob a") == refusal(1, "line 2: this job makes no references")
+    expect run_command("", input: "disk {Int.max_value()}\njob a\nread 0")
+      == refusal(1, "the run outlasts the simulated 64-bit clock")
+
+    scenarios.write_file("binary", [u8(0xff)])
+    expect run_command("binary") == refusal(1, "the script isn't UTF-8")
+  })
+}
