@@ -56,3 +56,30 @@ test "a script that can't be read or run is refused" with scenarios {
     expect run_command("binary") == refusal(1, "the script isn't UTF-8")
   })
 }
+
+const pair_moves = """
+  tick  job  move      its pages  running pages
+    22  b    parked            2         2 of 3
+    31  b    returned          2         2 of 3
+
+  """
+
+test "--moves lists the decisions above the report" with scenarios {
+  with_tool(() => {
+    expect run_command("pair --moves") == CommandResult { stdout: "{pair_moves}\n{pair_report}" }
+  })
+}
+
+test "--set overrides the script" with scenarios {
+  with_tool(() => {
+    edited = pair.replace("memory 3", "memory 4").replace("disk 10", "disk 7")
+    result = run_command("pair --moves --set memory=4 --set disk=7")
+    expect result == run_command("--moves", input: edited)
+    expect result.stdout.starts_with("Nobody sat out.\n")
+
+    expect run_command("pair --set stay=0")
+      == refusal(2, "--set: expected 1 or more, but found '0'")
+    expect run_command("pair --set stay")
+      == refusal(2, "--set: expected NAME=VALUE, but found 'stay'")
+  })
+}

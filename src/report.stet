@@ -1,6 +1,7 @@
 // Lays out the results as text.
 import unicode { Align }
 import ./kernel { Outcome }
+import ./scheduler { Action }
 import ./workload { Workload }
 
 // Compares two runs of a workload, which has at least one job.
@@ -63,6 +64,30 @@ fn Total.cell(self, workload: Workload, outcome: Outcome) -> Text {
       "{(100.0 * F64(busy) / F64(last_finish)).to_fixed(1)}%"
     }
   }
+}
+
+// Lists the scheduler's decisions in order.
+pub fn moves(workload: Workload, controlled: Outcome) -> Text {
+  if controlled.moves.is_empty() { return "Nobody sat out.\n" }
+
+  var rows: List<List<Text>> = [["tick", "job", "move", "its pages", "running pages"]]
+  for move in controlled.moves {
+    rows.push([
+      move.tick.with_commas(),
+      workload.jobs[move.job].name,
+      describe(move.action),
+      move.estimate.with_commas(),
+      "{move.demand.with_commas()} of {workload.settings.memory.with_commas()}",
+    ])
+  }
+
+  unicode.format_table(rows, [:right, :left, :left, :right, :right])
+}
+
+table describe(action: Action) -> Str {
+  :shed       => "parked"
+  :rotate_out => "rotated out"
+  :bring_back => "returned"
 }
 
 fn labeled_numbers(rows: [List<Text>]) -> Text {
