@@ -1,0 +1,299 @@
+// A slow, plain version of the whole simulator, which the real one has to match exactly.
+//
+// It advances one tick at a time, keeps every reference in place of histories, and searches for
+// whatever it needs. It shares only the types of its input and output with the real one.
+import random
+import ./kernel { Control, JobOutcome, Outcome }
+import ./pages { Access, Reference }
+import ./program { Span, Step }
+import ./scheduler { Action, Move }
+import ./workload { Job, Settings, Workload }
+
+data ModelJob {
+  references: List<Reference>,
+  importance: Int,
+  place: Place = :away,
+  since: Int = 0,
+  keeps_place_until: Int = 0,
+  estimate: Int = 0,
+  wants_page: Bool = false,
+  outcome: JobOutcome = JobOutcome {},
+}
+
+type Place = away | inside | parked
+data Frame { job: Int, page: u32, is_used: Bool, is_dirty: Bool }
+
+data Model {
+  settings: Settings,
+  stay: Int,
+  jobs: List<ModelJob>,
+  frames: List<Frame?>,
+  free: List<Int>,
+  held: List<List<Int>>,  // Each job's frames. Their order decides which are reused first.
+  hand: Int = 0,
+  now: Int = 0,
+  ready: List<Int> = [],
+  turn_length: Int = 0,
+  disk_queue: List<Int> = [],
+  disk_work: List<Int?> = [],  // One item for each tick, with the job that the tick wakes.
+  reviewed_at: Int = 0,
+  wants_review: Bool = false,
+  write_backs: Int = 0,
+  moves: List<Move> = [],
+}
+
+fn modeled(workload: Workload, references: [List<Reference>], control: Control) -> Outcome {
+  Workload { settings, jobs } = workload
+  var model = Model {
+    settings,
+    stay: settings.stay,
+    jobs: List.filled_by(jobs.size, id => {
+      ModelJob { references: references[id], importance: jobs[id].importance }
+    }),
+    frames: List.filled(settings.memory, none),
+    free: List.filled_by(settings.memory, at => settings.memory - 1 - at),
+    held: List.filled(jobs.size, []),
+  }
+
+  while model.jobs.any(job => job.outcome.finished_at == 0) {
+    for id, job in jobs {
+      if job.arrives == model.now { model.let_in(id) }
+    }
+
+    if not model.disk_work.is_empty() and model.disk_work.remove(0) is some(id) { model.wake(id) }
+    if control is :on and model.wants_review { model.review() }
+    if model.disk_work.is_empty() and not model.disk_queue.is_empty() { model.page_in() }
+    expect model.free.size + model.frames.count(frame => frame is not none) == settings.memory
+    model.now += 1
+    if model.ready.first() is some(id) { model.refer(id) }
+  }
+
+  Outcome {
+    jobs: model.jobs.map(job => job.outcome),
+    write_backs: model.write_backs,
+    moves: model.moves,
+  }
+}
+
+fn Model.let_in(edit self, id: Int) {
+  @move_to(id, :inside)
+  if @disk_work.has(id) { return }
+  if @jobs[id].wants_page { @disk_queue.push(id) } else { @ready.push(id) }
+}
+
+fn Model.move_to(edit self, id: Int, place: Place) {
+  edit job = @jobs[id]
+  if job.place is :parked { job.outcome.ticks_parked += @now - job.since }
+  job.place = place
+  job.since = @now
+}
+
+fn Model.refer(edit self, id: Int) {
+  edit job = @jobs[id]
+  reference = job.references[job.outcome.references]
+  job.outcome.references += 1
+  if job.outcome.references % @settings.sample == 0 {
+    lately =
+      job.references[..job.outcome.references].last_items(@settings.sample * @settings.window)
+    job.estimate = Set.of(lately.map(earlier => earlier.page)).size
+    if @now >= @reviewed_at + @settings.review { @wants_review = true }
+  }
+
+  job.wants_page = true
+  for edit slot in @frames {
+    if edit slot is some(frame) and frame.job == id and frame.page == reference.page {
+      job.wants_page = false
+      frame.is_used = true
+      if reference.access is :write { frame.is_dirty = true }
+    }
+  }
+
+  @turn_length += 1
+  if job.wants_page {
+    job.outcome.faults += 1
+    @end_turn(id)
+    @disk_queue.push(id)
+  } else if job.outcome.references == job.references.size or @turn_length == @settings.slice {
+    @end_turn(id)
+    @wake(id)
+  }
+}
+
+fn Model.end_turn(edit self, id: Int) {
+  if @ready.first() == id { @turn_length = 0 }
+  @ready.retain(other => other != id)
+}
+
+fn Model.wake(edit self, id: Int) {
+  @jobs[id].wants_page = false
+  if @jobs[id].outcome.references == @jobs[id].references.size {
+    @jobs[id].outcome.finished_at = @now
+    @move_to(id, :away)
+    @free_frames(id)
+    @wants_review = true
+  } else if @jobs[id].place is :inside {
+    @ready.push(id)
+  }
+}
+
+fn Model.page_in(edit self) {
+  while @free.is_empty() {
+    at = @hand
+    @hand = (at + 1) % @settings.memory
+    frame = @frames[at] else panic("no frame is free")
+    @frames[at] = Frame { ..frame, is_used: false }
+    if frame.is_used { continue }
+    if frame.is_dirty { @write_back() }
+    @held[frame.job].swap_remove(@held[frame.job].find(at) else panic("a frame is held"))
+    @free.push(at)
+  }
+
+  id = @disk_queue.remove(0)
+  Reference { page, access } = @jobs[id].references[@jobs[id].outcome.references - 1]
+  at = @free.remove(@free.size - 1)
+  @frames[at] = Frame { job: id, page, is_used: true, is_dirty: access is :write }
+  @held[id].push(at)
+  @disk_work.grow_by(@settings.disk - 1, none)
+  @disk_work.push(id)
+}
+
+fn Model.write_back(edit self) {
+  @write_backs += 1
+  @disk_work.grow_by(@settings.disk, none)
+}
+
+fn Model.free_frames(edit self, id: Int) {
+  while @held[id].pop() is some(at) {
+    @frames[at] = none
+    @free.push(at)
+  }
+}
+
+fn Model.jobs_in(self, place: Place) -> List<Int> {
+  List.filled_by(@jobs.size, id => Int(id)).filter(id => @jobs[id].place == place)
+}
+
+fn Model.pages(self, ids: [Int]) -> Int { ids.sum(id => @jobs[id].estimate) }
+
+// Floats do here, since the numbers are small and equal fractions round alike.
+fn Model.urgency(self, id: Int, ticks_out: Int) -> F64 {
+  F64(@jobs[id].importance * ticks_out) / F64(@jobs[id].estimate)
+}
+
+// The jobs that may be parked, with the first to go first.
+fn Model.parkable(self) -> List<Int> {
+  @jobs_in(:inside)
+    .filter(id => @jobs[id].estimate > 0 and @now >= @jobs[id].keeps_place_until)
+    .sorted_by(id => (@urgency(id, 1), @jobs[id].since, -id))
+}
+
+fn Model.review(edit self) {
+  @wants_review = false
+  @reviewed_at = @now
+  var sheddable = @parkable()
+  if @jobs_in(:inside).all(id => @now >= @jobs[id].keeps_place_until) { sheddable.pop() }
+  for id in @fewest_to_park(sheddable, 0) { @park(id, :shed) }
+
+  loop {
+    next = @jobs_in(:parked)
+        .min_by(id => (-@urgency(id, @now - @jobs[id].since), @jobs[id].since, id))
+      else return
+    estimate = @jobs[next].estimate
+    urgency = @urgency(next, @now - @jobs[next].since)
+    leavers = @fewest_to_park(@parkable().filter(id => urgency > @urgency(id, @stay)), estimate)
+    stayers = @jobs_in(:inside).filter(id => not leavers.has(id))
+    if not stayers.is_empty() and @pages(stayers) + estimate > @settings.memory { return }
+
+    for id in leavers { @park(id, :rotate_out) }
+    @let_in(next)
+    @jobs[next].keeps_place_until = @now + @stay
+    @record(next, :bring_back)
+  }
+}
+
+// Starts with all of the candidates leaving, and spares each that it can, the last to go first.
+fn Model.fewest_to_park(self, candidates: [Int], incoming_pages: Int) -> List<Int> {
+  var leavers = copy candidates
+  for id in reverse candidates {
+    others = leavers.filter(other => other != id)
+    if @pages(@jobs_in(:inside)) - @pages(others) + incoming_pages <= @settings.memory {
+      leavers = others
+    }
+  }
+
+  leavers
+}
+
+fn Model.park(edit self, id: Int, action: Action) {
+  @end_turn(id)
+  @disk_queue.retain(other => other != id)
+  dirty = @frames.count(slot => slot is some(frame) and frame.job == id and frame.is_dirty)
+  for _ in 0..dirty { @write_back() }
+  @free_frames(id)
+  @move_to(id, :parked)
+  @jobs[id].outcome.times_parked += 1
+  @record(id, action)
+}
+
+fn Model.record(edit self, job: Int, action: Action) {
+  demand = @pages(@jobs_in(:inside))
+  @moves.push(Move { tick: @now, job, action, estimate: @jobs[job].estimate, demand })
+}
+
+// Draws a small, crowded workload, and writes out each job's references in full.
+fn drawn_workload(seed: Int) -> (Workload, List<List<Reference>>) {
+  var rng = random.new(seed), jobs = List<Job>(), references = List<List<Reference>>()
+  settings = Settings {
+    memory: rng.between(1, 24),
+    disk: rng.between(1, 5),
+    slice: rng.between(1, 9),
+    sample: rng.between(1, 12),
+    window: rng.between(1, 8),
+    review: rng.between(1, 20),
+    stay: rng.between(1, 120),
+    seed,
+  }
+
+  for id in 0..rng.between(1, 7) {
+    var steps = List<Step>(), made = List<Reference>(), dice = random.stream(seed, id)
+    for _ in 0..rng.between(1, 4) {
+      access: Access = if rng.chance(0.4) { :write } else { :read }
+      (first, size, rounds) = (rng.below(8), rng.between(1, 10), rng.between(1, 8))
+      span = Span { first: u32(first), last: u32(first + size - 1) }
+      is_random = rng.chance(0.3)
+      if is_random {
+        steps.push(:scatter(access, span, size * rounds))
+      } else {
+        steps.append([:repeat(rounds), :sweep(access, span), :end])
+      }
+
+      for count in 0..size * rounds {
+        offset = if is_random { dice.below(size) } else { count % size }
+        made.push(Reference { page: u32(first + offset), access })
+      }
+    }
+
+    arrives = if rng.chance(0.5) { 0 } else { rng.below(300) }
+    jobs.push(Job { name: "job{id}", importance: rng.between(1, 4), arrives, steps })
+    references.push(made)
+  }
+
+  (Workload { settings, jobs }, references)
+}
+
+test "the kernel matches the model" (seed: Int, control: Control) {
+  (workload, references) = drawn_workload(seed)
+  expect kernel.run(workload, control) == modeled(workload, references, control)
+}
+
+test "it matches on fixed workloads, which make every kind of move often" {
+  var moves = List<Move>()
+  for seed in 0..200 {
+    (workload, references) = drawn_workload(seed)
+    outcome = kernel.run(workload, :on)
+    expect outcome == modeled(workload, references, :on)
+    moves.extend(outcome.moves)
+  }
+
+  for action in Action.all { expect moves.count(move => move.action == action) > 200 }
+}
