@@ -105,7 +105,7 @@ fn Kernel.new(workload: Workload) -> Kernel {
   Kernel {
     settings,
     memory: Memory(settings.memory, job_pages),
-    scheduler: Scheduler(settings.memory, settings.stay),
+    scheduler: Scheduler(settings.memory, settings.minimum_stay()),
     tasks,
     arrivals: Deque.of(arrivals),
   }

@@ -46,7 +46,7 @@ fn modeled(workload: Workload, references: [List<Reference>], control: Control) 
   Workload { settings, jobs } = workload
   var model = Model {
     settings,
-    stay: settings.stay,
+    stay: settings.stay else (8 * settings.memory * settings.disk),
     jobs: List.filled_by(jobs.size, id => {
       ModelJob { references: references[id], importance: jobs[id].importance }
     }),
@@ -250,7 +250,7 @@ fn drawn_workload(seed: Int) -> (Workload, List<List<Reference>>) {
     sample: rng.between(1, 12),
     window: rng.between(1, 8),
     review: rng.between(1, 20),
-    stay: rng.between(1, 120),
+    stay: if rng.chance(0.1) { none } else { rng.between(1, 120) },
     seed,
   }
 

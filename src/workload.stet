@@ -6,15 +6,28 @@ import ./working_set { Window }
 pub data Workload { settings: Settings, jobs: List<Job> }
 
 pub data Settings {
-  memory: Positive = 256,    // frames
-  disk: Positive = 50,       // ticks to read or write one page
-  slice: Positive = 100,     // references in one turn on the processor
-  sample: Positive = 500,    // a job's own references between samples of its reference bits
-  window: Window = 4,        // samples for which a page counts as used lately
-  review: Positive = 2000,   // the fewest ticks between the reviews that samples prompt
-  stay: Positive = 100_000,  // ticks for which a job that has returned keeps its place
-  seed: Int = 1,             // for random references
+  memory: Positive = 256,   // frames
+  disk: Positive = 50,      // ticks to read or write one page
+  slice: Positive = 100,    // references in one turn on the processor
+  sample: Positive = 200,   // a job's own references between samples of its reference bits
+  window: Window = 8,       // samples for which a page counts as used lately
+  review: Positive = 2000,  // the fewest ticks between the reviews that samples prompt
+  stay: Positive? = none,   // ticks for which a job that has returned keeps its place
+  seed: Int = 1,            // for random references
 }
+
+// A job pages itself back in after each return, so a stay is wasted unless it's much longer than
+// that takes. By default it lasts as long as filling the memory from the disk this many times.
+const fills_per_stay = 8
+
+pub fn Settings.minimum_stay(self) -> Positive {
+  // A stay that's too long for the clock is the same as one that lasts to its end.
+  @stay else @memory.saturating_mul(@disk).saturating_mul(fills_per_stay)
+}
+
+expect Settings { memory: 1000, disk: 10 }.minimum_stay() == 80_000
+expect Settings { memory: Int.max_value() }.minimum_stay() == Int.max_value()
+expect Settings { stay: 5 }.minimum_stay() == 5
 
 // 32 bits let the scheduler multiply an importance, a time and a size exactly in an i128.
 pub type Importance = Int where 1 <= it < 1 << 32
