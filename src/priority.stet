@@ -37,21 +37,42 @@ fn weighted_wait(parked: Standing, now: Ticks) -> i128 {
 }
 
 // Chooses the lightest jobs that free `needed` pages between them, or all if that's too few.
-pub fn choose_to_park(take candidates: List<Standing>, needed: Int) -> List<Standing> {
-  claim every job in result { (old candidates).has(job) }
+pub fn choose_to_park(candidates: [Standing], needed: Int) -> List<Standing> {
+  claim every job in result { candidates.has(job) }
 
-  candidates.sort_with(leaves_before)
-  var count = 0, surplus = -needed
-  while surplus < 0 and count < candidates.size {
-    surplus += candidates[count].estimate
-    count += 1
+  // Usually only one or two have to go, so a heap is much cheaper than a sort.
+  var by_weight = Heap<Standing>()
+  for job in candidates {
+    invariant every queued in by_weight.unordered() { candidates.has(queued) }
+
+    by_weight.push(job, leaves_before)
+  }
+
+  var lightest = List<Standing>(), surplus = -needed
+  while surplus < 0 and by_weight.pop(leaves_before) is some(job) {
+    invariant every queued in by_weight.unordered() { candidates.has(queued) }
+    invariant every light in lightest { candidates.has(light) }
+
+    surplus += job.estimate
+    lightest.push(job)
   }
 
   // The last job may free so much that some of the earlier ones can stay after all.
   var chosen = List<Standing>()
-  for job in reverse candidates[..count] {
+  for job in reverse lightest {
     if job.estimate <= surplus { surplus -= job.estimate } else { chosen.push(job) }
   }
 
   chosen.reversed()
+}
+
+// The position of the job that comes before all the others.
+pub fn find_first(jobs: [Standing], comes_before: fn(Standing, Standing) -> Bool) -> Size? {
+  if jobs.is_empty() { return none }
+  var first = 0
+  for at in 1..jobs.size {
+    if comes_before(jobs[at], jobs[first]) { first = at }
+  }
+
+  first
 }

@@ -66,8 +66,8 @@ fn Scheduler.shed_load(edit self, now: Ticks, edit moves: List<Move>) {
 
   // If every job with an estimate may go, the heaviest stays, even if it's larger than the memory.
   if candidates.sum(standing => standing.estimate) == @demand {
-    candidates.sort_with(priority.leaves_before)
-    candidates.pop()
+    heaviest = priority.find_first(candidates, (a, b) => priority.leaves_before(b, a))
+    candidates.swap_remove(heaviest else panic("some job causes the overload"))
   }
 
   for leaver in priority.choose_to_park(candidates, @demand - @memory) {
@@ -82,9 +82,10 @@ fn Scheduler.make_room_for(edit self, waiter: Standing, now: Ticks, edit moves: 
   })
 
   needed = @demand + waiter.estimate - @memory
-  leavers = priority.choose_to_park(candidates, needed)
-  if leavers.size == @running.size or leavers.sum(leaver => leaver.estimate) >= needed {
-    for leaver in leavers { @park(leaver.job, :rotate_out, now, edit moves) }
+  if candidates.size == @running.size or candidates.sum(standing => standing.estimate) >= needed {
+    for leaver in priority.choose_to_park(candidates, needed) {
+      @park(leaver.job, :rotate_out, now, edit moves)
+    }
   }
 }
 
@@ -98,13 +99,7 @@ fn Scheduler.has_room_for(self, waiter: Standing) -> Bool {
 
 // The position in `parked` of the job that's next in line.
 fn Scheduler.most_urgent(self, now: Ticks) -> Size? {
-  if @parked.is_empty() { return none }
-  var best = 0
-  for at in 1..@parked.size {
-    if priority.returns_before(@parked[at], @parked[best], now) { best = at }
-  }
-
-  best
+  priority.find_first(@parked, (a, b) => priority.returns_before(a, b, now))
 }
 
 fn Scheduler.park(edit self, job: JobId, action: Action, now: Ticks, edit moves: List<Move>) {
