@@ -32,6 +32,10 @@ pub fn Scheduler.admit(edit self, job: JobId, importance: Importance, now: Ticks
 }
 
 pub fn Scheduler.set_estimate(edit self, job: JobId, estimate: PageCount) {
+  claim every other: JobId {
+    every now: Ticks { @is_staying(other, now) == (old self).is_staying(other, now) }
+  }
+
   edit standing = @running[job]
   @demand += estimate - standing.estimate
   standing.estimate = estimate
@@ -49,9 +53,26 @@ pub fn Scheduler.retire(edit self, job: JobId) {
 // Parks jobs until the rest fit, and then brings jobs back in order of urgency. Nobody overtakes a
 // job that doesn't fit yet, or small jobs could keep a large one out.
 pub fn Scheduler.review(edit self, now: Ticks) -> List<Move> {
+  // A parked job returns only when its estimated pages fit, unless it would run alone.
+  claim if result.any(move => move.action is :bring_back) { @fits_or_is_alone() }
+
+  // Each return starts a stay, and nothing happens to a job until its stay is over.
+  claim returns_start_stays(self, result, now)
+  claim keeps_stays(old self, self, now)
+  claim every move in result { not (old self).is_staying(move.job, now) }
+
+  // No job is lost, and the machine isn't left empty while a job is parked.
+  claim @job_count() == (old self).job_count()
+  claim @parked.is_empty() or not @running.is_empty()
+
   var moves = List<Move>()
   if @demand > @memory { @shed_load(now, edit moves) }
   while @most_urgent(now) is some(at) {
+    invariant if moves.any(move => move.action is :bring_back) { @fits_or_is_alone() }
+    invariant returns_start_stays(self, moves, now) and keeps_stays(old self, self, now)
+    invariant every move in moves { not (old self).is_staying(move.job, now) }
+    invariant @job_count() == (old self).job_count()
+
     waiter = @parked[at]
     if not @has_room_for(waiter) { @make_room_for(waiter, now, edit moves) }
     if not @has_room_for(waiter) { break }
@@ -62,6 +83,8 @@ pub fn Scheduler.review(edit self, now: Ticks) -> List<Move> {
 }
 
 fn Scheduler.shed_load(edit self, now: Ticks, edit moves: List<Move>) {
+  claim only_parks_fairly(old self, self, old moves, moves, now)
+
   var candidates = @running.values().filter(standing => @may_park(standing, now))
 
   // If every job with an estimate may go, the heaviest stays, even if it's larger than the memory.
@@ -71,12 +94,16 @@ fn Scheduler.shed_load(edit self, now: Ticks, edit moves: List<Move>) {
   }
 
   for leaver in priority.choose_to_park(candidates, @demand - @memory) {
+    invariant only_parks_fairly(old self, self, old moves, moves, now)
+
     @park(leaver.job, :shed, now, edit moves)
   }
 }
 
 // Parks jobs that the waiter outranks, but only if that's enough to let it in.
 fn Scheduler.make_room_for(edit self, waiter: Standing, now: Ticks, edit moves: List<Move>) {
+  claim only_parks_fairly(old self, self, old moves, moves, now)
+
   candidates = @running.values().filter(standing => {
     @may_park(standing, now) and priority.outranks(waiter, standing, now, @stay)
   })
@@ -84,6 +111,8 @@ fn Scheduler.make_room_for(edit self, waiter: Standing, now: Ticks, edit moves: 
   needed = @demand + waiter.estimate - @memory
   if candidates.size == @running.size or candidates.sum(standing => standing.estimate) >= needed {
     for leaver in priority.choose_to_park(candidates, needed) {
+      invariant only_parks_fairly(old self, self, old moves, moves, now)
+
       @park(leaver.job, :rotate_out, now, edit moves)
     }
   }
@@ -115,4 +144,50 @@ fn Scheduler.bring_back(edit self, at: Size, now: Ticks, edit moves: List<Move>)
   @running[job] = Standing { job, importance, estimate, since: now, has_returned: true }
   @demand += estimate
   moves.push(Move { tick: now, job, action: :bring_back, estimate, demand: @demand })
+}
+
+// The terms of the claims above, which call none of the code that they judge.
+
+spec fn Scheduler.fits_or_is_alone(self) -> Bool {
+  @running.values().sum(standing => standing.estimate) <= @memory or @running.size <= 1
+}
+
+spec fn Scheduler.job_count(self) -> Int { @running.size + @parked.size }
+
+spec fn Scheduler.is_staying(self, job: JobId, now: Ticks) -> Bool {
+  @running.get(job) is some(standing) and standing.has_returned and now < standing.since + @stay
+}
+
+spec fn keeps_stays(before: Scheduler, after: Scheduler, now: Ticks) -> Bool {
+  every job: JobId {
+    if before.is_staying(job, now) { after.running.get(job) == before.running.get(job) }
+  }
+}
+
+spec fn returns_start_stays(after: Scheduler, moves: [Move], now: Ticks) -> Bool {
+  every move in moves {
+    if move.action is :bring_back {
+      after.running.get(move.job) is some(standing)
+        and standing.has_returned
+        and standing.since == now
+    }
+  }
+}
+
+// All that has happened is that some jobs were parked, and none of them during a stay.
+spec fn only_parks_fairly(
+  before: Scheduler,
+  after: Scheduler,
+  moves_before: [Move],
+  moves: [Move],
+  now: Ticks,
+) -> Bool {
+  keeps_stays(before, after, now)
+    and after.job_count() == before.job_count()
+    and after.demand <= before.demand
+    and after.running.size <= before.running.size
+    and every move in moves {
+      moves_before.has(move)
+        or (move.action is not :bring_back and not before.is_staying(move.job, now))
+    }
 }
