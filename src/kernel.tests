@@ -73,3 +73,13 @@ test "a job that's parked pays for its dirty pages, and takes up its fault when 
   expect outcome.jobs[1]
     == JobOutcome { finished_at: 62, references: 3, faults: 3, times_parked: 1, ticks_parked: 9 }
 }
+
+test "a large, unimportant job isn't starved by small, important ones" {
+  var lines = "memory 50; disk 2; stay 1000; job humble; repeat 100; read 0-49; end"
+  for job in 0..8 {
+    lines.add("; job vip{job} importance 5; repeat 20000; read 0-9; end")
+  }
+
+  finishes = controlled(lines).finishes()
+  expect finishes[1..].all(finish => finishes[0] * 2 < finish)
+}

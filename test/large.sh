@@ -1,0 +1,27 @@
+#!/bin/sh
+# Runs the built program on a large memory, on many jobs, and on the highest page there is.
+set -e
+
+expect_line() {
+  grep -qE -- "$1" out || { echo "expected '$1', but got: $(tail -n 6 out)"; exit 1; }
+}
+
+# Prints COUNT jobs that each sweep pages 0 to LAST, ROUNDS times.
+sweeps() {
+  for job in $(seq "$1"); do printf 'job j%s\nrepeat %s\nread 0-%s\nend\n' "$job" "$3" "$2"; done
+}
+
+# Without control, every reference of these workloads faults. With it, at most a fifth do.
+expect_cure() {
+  expect_line "^page faults +$1 "
+  tr -d , < out | awk '/^page faults/ { exit !($4 * 5 <= $3) }' || { tail -n 6 out; exit 1; }
+}
+
+sweeps 4 299999 25 | "$PROGRAM" --set memory=1000000 --set sample=100000 > out
+expect_cure 30,000,000
+
+sweeps 1000 99 100 | "$PROGRAM" --set memory=1000 > out
+expect_cure 10,000,000
+
+printf 'job sparse\nread 0 4294967295 0\n' | "$PROGRAM" --set memory=9223372036854775807 > out
+expect_line '^page faults +2 +2$'
