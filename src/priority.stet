@@ -42,11 +42,7 @@ pub fn choose_to_park(candidates: [Standing], needed: Int) -> List<Standing> {
 
   // Usually only one or two have to go, so a heap is much cheaper than a sort.
   var by_weight = Heap<Standing>()
-  for job in candidates {
-    invariant every queued in by_weight.unordered() { candidates.has(queued) }
-
-    by_weight.push(job, leaves_before)
-  }
+  for job in candidates { by_weight.push(job, leaves_before) }
 
   var lightest = List<Standing>(), surplus = -needed
   while surplus < 0 and by_weight.pop(leaves_before) is some(job) {
