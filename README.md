@@ -48,7 +48,8 @@ job slope importance 3         # Importance is 1 unless it's given.
 job shade arrives 5000         # A job arrives at tick 0 unless it says so.
   read 30000 among 0-79
 ```
-Each job has its own pages, with 32-bit numbers.
+Each job has its own pages, with 32-bit numbers. Its tables reserve two bytes of address space for each
+page up to its highest, but take real memory only where they're touched.
 
 | Setting | Default | Meaning |
 |-|-|-|
