@@ -83,3 +83,27 @@ test "a large, unimportant job isn't starved by small, important ones" {
   finishes = controlled(lines).finishes()
   expect finishes[1..].all(finish => finishes[0] * 2 < finish)
 }
+
+// A job of one page arrives every 15 ticks, until `end`. Each takes at least 20, so there's always
+// one running, though neither the processor nor the disk is overloaded.
+fn arrivals_until(end: Ticks, references: Int, importance: Int) -> Text {
+  var lines = ""
+  for tick in 0..end by 15 {
+    lines.add("; job at{tick} arrives {tick} importance {importance}; read {references} among 0")
+  }
+
+  lines
+}
+
+test "a job isn't starved by small jobs that keep arriving, sampled or not" {
+  pages = each(10, 11)       // It fills the memory, or has to run alone.
+  references = each(10, 13)  // The small jobs finish before their first sample, or after it.
+  stream = arrivals_until(60_000, references, importance: each(1, 2))
+  settings = "memory 10; disk 10; sample 11; review 1; stay 600"
+  large = "job large; repeat 3; read 0-{pages - 1}; end"
+  rival = "job rival importance 2; repeat 9; read 0-5; end"
+
+  outcome = controlled("{settings}; {large}; {rival}{stream}")
+  expect outcome.jobs[0].times_parked > 0
+  expect outcome.jobs[0].finished_at < 40_000
+}

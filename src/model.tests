@@ -177,21 +177,22 @@ fn Model.pages(self, ids: [Int]) -> Int { ids.sum(id => @jobs[id].estimate) }
 
 // Floats do here, since the numbers are small and equal fractions round alike.
 fn Model.urgency(self, id: Int, ticks_out: Int) -> F64 {
-  F64(@jobs[id].importance * ticks_out) / F64(@jobs[id].estimate)
+  F64(@jobs[id].importance * ticks_out) / F64(max(@jobs[id].estimate, 1))
 }
 
 // The jobs that may be parked, with the first to go first.
 fn Model.parkable(self) -> List<Int> {
   @jobs_in(:inside)
-    .filter(id => @jobs[id].estimate > 0 and @now >= @jobs[id].keeps_place_until)
+    .filter(id => @now >= @jobs[id].keeps_place_until)
     .sorted_by(id => (@urgency(id, 1), @jobs[id].since, -id))
 }
 
 fn Model.review(edit self) {
   @wants_review = false
   @reviewed_at = @now
-  var sheddable = @parkable()
-  if @jobs_in(:inside).all(id => @now >= @jobs[id].keeps_place_until) { sheddable.pop() }
+  sampled = @jobs_in(:inside).filter(id => @jobs[id].estimate > 0)
+  var sheddable = @parkable().filter(id => sampled.has(id))
+  if sheddable.size == sampled.size { sheddable.pop() }
   for id in @fewest_to_park(sheddable, 0) { @park(id, :shed) }
 
   loop {

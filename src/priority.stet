@@ -14,22 +14,27 @@ pub data Standing {
   has_returned: Bool = false,
 }
 
+// A job with no sample yet is weighed as the smallest that it could be. At 0 pages nobody would
+// ever outrank it, and a stream of short jobs could keep out one that has to run alone.
+fn weighed_pages(standing: Standing) -> PageCount { max(standing.estimate, 1) }
+
 // The lighter job leaves first. Of equals, it's the one that's been in longer, or the later job.
 pub fn leaves_before(a: Standing, b: Standing) -> Bool {
-  (i128(a.importance) * b.estimate, a.since, b.job)
-    < (i128(b.importance) * a.estimate, b.since, a.job)
+  (i128(a.importance) * weighed_pages(b), a.since, b.job)
+    < (i128(b.importance) * weighed_pages(a), b.since, a.job)
 }
 
 // The more urgent job returns first. Of equals, it's the one that's been out longer, or the earlier
 // job.
 pub fn returns_before(a: Standing, b: Standing, now: Ticks) -> Bool {
-  (weighted_wait(b, now) * a.estimate, a.since, a.job)
-    < (weighted_wait(a, now) * b.estimate, b.since, b.job)
+  (weighted_wait(b, now) * weighed_pages(a), a.since, a.job)
+    < (weighted_wait(a, now) * weighed_pages(b), b.since, b.job)
 }
 
 // A running job defends its place with the urgency that it would have after one stay out.
 pub fn outranks(parked: Standing, running: Standing, now: Ticks, stay: Ticks) -> Bool {
-  weighted_wait(parked, now) * running.estimate > i128(running.importance) * stay * parked.estimate
+  weighted_wait(parked, now) * weighed_pages(running)
+    > i128(running.importance) * stay * weighed_pages(parked)
 }
 
 fn weighted_wait(parked: Standing, now: Ticks) -> i128 {

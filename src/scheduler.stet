@@ -85,7 +85,8 @@ pub fn Scheduler.review(edit self, now: Ticks) -> List<Move> {
 fn Scheduler.shed_load(edit self, now: Ticks, edit moves: List<Move>) {
   claim only_parks_fairly(old self, self, old moves, moves, now)
 
-  var candidates = @running.values().filter(standing => @may_park(standing, now))
+  var candidates =
+    @running.values().filter(standing => { standing.estimate > 0 and @may_park(standing, now) })
 
   // If every job with an estimate may go, the heaviest stays, even if it's larger than the memory.
   if candidates.sum(standing => standing.estimate) == @demand {
@@ -119,7 +120,7 @@ fn Scheduler.make_room_for(edit self, waiter: Standing, now: Ticks, edit moves: 
 }
 
 fn Scheduler.may_park(self, standing: Standing, now: Ticks) -> Bool {
-  standing.estimate > 0 and (not standing.has_returned or now - standing.since >= @stay)
+  not standing.has_returned or now - standing.since >= @stay
 }
 
 fn Scheduler.has_room_for(self, waiter: Standing) -> Bool {

@@ -51,9 +51,25 @@ test "a job that has returned keeps its place until its stay is over, however it
   expect later.decisions(60) == "shed 0"
 }
 
-test "a job isn't parked before its first sample" {
+test "an overload doesn't park a job before its first sample" {
   var scheduler = scheduler_with([(0, 1), (150, 9)])
   expect scheduler.decisions(1) == ""
+}
+
+test "a job with no sample is weighed as one page, and makes way for one that has to run alone" {
+  var scheduler = scheduler_with([(200, 1), (10, 1), (0, 1)])
+  expect scheduler.decisions(0) == "shed 0"
+  scheduler.retire(1)
+  expect scheduler.decisions(10_000) == ""
+  expect scheduler.decisions(10_001) == "rotate_out 2, bring_back 0"
+  expect scheduler.decisions(10_050) == ""
+  expect scheduler.decisions(10_051) == "rotate_out 0, bring_back 2"
+}
+
+test "a job with no sample doesn't make way for one that fits beside it" {
+  var scheduler = scheduler_with([(100, 1), (1, 9), (0, 1)])
+  expect scheduler.decisions(0) == "shed 0"
+  expect scheduler.decisions(1_000_000) == "rotate_out 1, bring_back 0"
 }
 
 test "a job that finishes while it's parked doesn't return" {
