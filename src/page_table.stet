@@ -15,6 +15,10 @@ pub type PageTable { entries: List<u8> }
 
 pub spec fn PageTable.resident_pages(self) -> Int { @entries.count(entry => entry != 0) }
 
+pub spec fn PageTable.is_resident(self, page: Page) -> Bool {
+  page < @entries.size and @entries[page] != 0
+}
+
 pub fn PageTable.new(pages: PageCount) -> PageTable {
   claim result.resident_pages() == 0
 
@@ -24,6 +28,8 @@ pub fn PageTable.new(pages: PageCount) -> PageTable {
 // Makes a reference, or returns false if that's a page fault.
 pub fn PageTable.touch(edit self, reference: Reference) -> Bool {
   claim @resident_pages() == (old self).resident_pages()
+  claim every page: Page { @is_resident(page) == (old self).is_resident(page) }
+  claim result == @is_resident(reference.page)
 
   entry = @entries[reference.page]
   if entry == 0 { return false }
@@ -34,6 +40,10 @@ pub fn PageTable.touch(edit self, reference: Reference) -> Bool {
 // Makes a page resident, and completes the reference that faulted on it.
 pub fn PageTable.map_in(edit self, reference: Reference) {
   claim @resident_pages() == (old self).resident_pages() + 1
+  claim not (old self).is_resident(reference.page)
+  claim every page: Page {
+    @is_resident(page) == (page == reference.page or (old self).is_resident(page))
+  }
 
   if @entries[reference.page] != 0 { panic("only a page that faulted is loaded") }
   @entries[reference.page] = present | flags_for(reference.access)
@@ -42,6 +52,9 @@ pub fn PageTable.map_in(edit self, reference: Reference) {
 // Returns whether the page had been written to.
 pub fn PageTable.map_out(edit self, page: Page) -> Bool {
   claim @resident_pages() == (old self).resident_pages() - 1
+  claim every other: Page {
+    @is_resident(other) == (other != page and (old self).is_resident(other))
+  }
 
   entry = @entries[page]
   if entry == 0 { panic("a page that has a frame is resident") }
@@ -52,6 +65,7 @@ pub fn PageTable.map_out(edit self, page: Page) -> Bool {
 // Returns whether the page had been used since the last call.
 pub fn PageTable.clear_used(edit self, page: Page) -> Bool {
   claim @resident_pages() == (old self).resident_pages()
+  claim every other: Page { @is_resident(other) == (old self).is_resident(other) }
 
   entry = @entries[page]
   if (entry & used) == 0 { return false }
