@@ -87,6 +87,11 @@ type Kernel {
 }
 
 fn Kernel.new(workload: Workload) -> Kernel {
+  // The machine and its scheduler start with the script's memory and stay.
+  claim result.memory.size == workload.settings.memory
+  claim result.scheduler.memory == workload.settings.memory
+  claim result.scheduler.stay == workload.settings.minimum_stay()
+
   Workload { settings, jobs } = workload
   job_pages = jobs.map(job => program.address_space(job.steps))
   var tasks = List<Task>(), arrivals = List<Arrival>()

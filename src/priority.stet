@@ -67,12 +67,12 @@ pub fn choose_to_park(candidates: [Standing], needed: Int) -> List<Standing> {
   chosen.reversed()
 }
 
-// The position of the job that comes before all the others.
-pub fn find_first(jobs: [Standing], comes_before: fn(Standing, Standing) -> Bool) -> Size? {
-  if jobs.is_empty() { return none }
+// Of `count` jobs, the position of the one that comes before all the others.
+pub fn find_first(count: Size, comes_before: fn(Size, Size) -> Bool) -> Size? {
+  if count == 0 { return none }
   var first = 0
-  for at in 1..jobs.size {
-    if comes_before(jobs[at], jobs[first]) { first = at }
+  for at in 1..count {
+    if comes_before(at, first) { first = at }
   }
 
   first

@@ -12,21 +12,31 @@ pub type Action =
 pub data Move { tick: Ticks, job: JobId, action: Action, estimate: PageCount, demand: Int }
 
 pub type Scheduler {
-  memory: Positive,
-  stay: Positive,
+  pub readonly memory: Positive,
+  pub readonly stay: Positive,
   running: Map<JobId, Standing> = Map(),
-  parked: List<Standing> = [],
+  parked: Map<JobId, Standing> = Map(),
   demand: Int = 0,
 }
   claim @demand == @running.values().sum(standing => standing.estimate)
   claim every job, standing in @running { standing.job == job }
+  // No job is both running and parked.
+  claim every job, standing in @parked { standing.job == job and not @running.has(job) }
   claim every method { @memory == old @memory and @stay == old @stay }
 
-pub fn Scheduler.new(memory: Positive, stay: Positive) -> Scheduler { Scheduler { memory, stay } }
+pub fn Scheduler.new(memory: Positive, stay: Positive) -> Scheduler {
+  claim result.memory == memory and result.stay == stay
+  claim result.running.is_empty() and result.parked.is_empty()
+
+  Scheduler { memory, stay }
+}
 
 // A new job starts at once, since only running it can show how large it is.
 pub fn Scheduler.admit(edit self, job: JobId, importance: Importance, now: Ticks) {
-  require not @running.has(job)
+  require not @running.has(job) and not @parked.has(job)
+  claim @running.get(job)
+    == Standing { job, importance, since: now, estimate: 0, has_returned: false }
+  claim leaves_others_alone(old self, self, job)
 
   @running[job] = Standing { job, importance, since: now }
 }
@@ -36,6 +46,9 @@ pub fn Scheduler.set_estimate(edit self, job: JobId, estimate: PageCount) {
     every now: Ticks { @is_staying(other, now) == (old self).is_staying(other, now) }
   }
 
+  claim (old @running).get(job) is some(was) and @running.get(job) == Standing { ..was, estimate }
+  claim leaves_others_alone(old self, self, job)
+
   edit standing = @running[job]
   @demand += estimate - standing.estimate
   standing.estimate = estimate
@@ -43,10 +56,13 @@ pub fn Scheduler.set_estimate(edit self, job: JobId, estimate: PageCount) {
 
 // Forgets a job that has finished. It may have been parked while its last page was being read.
 pub fn Scheduler.retire(edit self, job: JobId) {
+  claim not @running.has(job) and not @parked.has(job)
+  claim leaves_others_alone(old self, self, job)
+
   if @running.swap_remove(job) is some(standing) {
     @demand -= standing.estimate
   } else {
-    @parked.retain(standing => standing.job != job)
+    @parked.swap_remove(job)
   }
 }
 
@@ -61,22 +77,23 @@ pub fn Scheduler.review(edit self, now: Ticks) -> List<Move> {
   claim keeps_stays(old self, self, now)
   claim every move in result { not (old self).is_staying(move.job, now) }
 
-  // No job is lost, and the machine isn't left empty while a job is parked.
-  claim @job_count() == (old self).job_count()
+  // No job is lost or made up, and each keeps its estimate and importance, wherever it goes.
+  claim keeps_jobs(old self, self)
+
+  // The machine isn't left empty while a job is parked.
   claim @parked.is_empty() or not @running.is_empty()
 
   var moves = List<Move>()
   if @demand > @memory { @shed_load(now, edit moves) }
-  while @most_urgent(now) is some(at) {
+  while @most_urgent(now) is some(waiter) {
     invariant if moves.any(move => move.action is :bring_back) { @fits_or_is_alone() }
     invariant returns_start_stays(self, moves, now) and keeps_stays(old self, self, now)
     invariant every move in moves { not (old self).is_staying(move.job, now) }
-    invariant @job_count() == (old self).job_count()
+    invariant keeps_jobs(old self, self)
 
-    waiter = @parked[at]
     if not @has_room_for(waiter) { @make_room_for(waiter, now, edit moves) }
     if not @has_room_for(waiter) { break }
-    @bring_back(at, now, edit moves)
+    @bring_back(waiter.job, now, edit moves)
   }
 
   moves
@@ -90,7 +107,10 @@ fn Scheduler.shed_load(edit self, now: Ticks, edit moves: List<Move>) {
 
   // If every job with an estimate may go, the heaviest stays, even if it's larger than the memory.
   if candidates.sum(standing => standing.estimate) == @demand {
-    heaviest = priority.find_first(candidates, (a, b) => priority.leaves_before(b, a))
+    heaviest = priority.find_first(candidates.size, (a, b) => {
+      priority.leaves_before(candidates[b], candidates[a])
+    })
+
     candidates.swap_remove(heaviest else panic("some job causes the overload"))
   }
 
@@ -127,21 +147,27 @@ fn Scheduler.has_room_for(self, waiter: Standing) -> Bool {
   @running.is_empty() or @demand + waiter.estimate <= @memory
 }
 
-// The position in `parked` of the job that's next in line.
-fn Scheduler.most_urgent(self, now: Ticks) -> Size? {
-  priority.find_first(@parked, (a, b) => priority.returns_before(a, b, now))
+// The parked job that's next in line.
+fn Scheduler.most_urgent(self, now: Ticks) -> Standing? {
+  claim if result is some(waiter) { @parked.get(waiter.job) == waiter } else { @parked.is_empty() }
+
+  first = try priority.find_first(@parked.size, (a, b) => {
+    priority.returns_before(@parked.value_at(a), @parked.value_at(b), now)
+  })
+
+  @parked.value_at(first)
 }
 
 fn Scheduler.park(edit self, job: JobId, action: Action, now: Ticks, edit moves: List<Move>) {
   standing = @running.swap_remove(job) else panic("only a running job is parked")
   @demand -= standing.estimate
-  @parked.push(Standing { ..standing, since: now })
+  @parked[job] = Standing { ..standing, since: now }
   moves.push(Move { tick: now, job, action, estimate: standing.estimate, demand: @demand })
 }
 
-fn Scheduler.bring_back(edit self, at: Size, now: Ticks, edit moves: List<Move>) {
-  Standing { job, importance, estimate, .. } = @parked.swap_remove(at)
-  if @running.has(job) { panic("a parked job isn't running") }
+fn Scheduler.bring_back(edit self, job: JobId, now: Ticks, edit moves: List<Move>) {
+  Standing { importance, estimate, .. } =
+    @parked.swap_remove(job) else panic("only a parked job returns")
   @running[job] = Standing { job, importance, estimate, since: now, has_returned: true }
   @demand += estimate
   moves.push(Move { tick: now, job, action: :bring_back, estimate, demand: @demand })
@@ -153,7 +179,26 @@ spec fn Scheduler.fits_or_is_alone(self) -> Bool {
   @running.values().sum(standing => standing.estimate) <= @memory or @running.size <= 1
 }
 
-spec fn Scheduler.job_count(self) -> Int { @running.size + @parked.size }
+spec fn Scheduler.standing(self, job: JobId) -> Standing? {
+  @running.get(job) else @parked.get(job)
+}
+
+spec fn keeps_jobs(before: Scheduler, after: Scheduler) -> Bool {
+  every job: JobId {
+    after.standing(job)?.estimate == before.standing(job)?.estimate
+      and after.standing(job)?.importance == before.standing(job)?.importance
+  }
+}
+
+// Every other job has the place, the estimate and the stay that it had.
+spec fn leaves_others_alone(before: Scheduler, after: Scheduler, job: JobId) -> Bool {
+  every other: JobId {
+    if other != job {
+      after.running.get(other) == before.running.get(other)
+        and after.parked.get(other) == before.parked.get(other)
+    }
+  }
+}
 
 spec fn Scheduler.is_staying(self, job: JobId, now: Ticks) -> Bool {
   @running.get(job) is some(standing) and standing.has_returned and now < standing.since + @stay
@@ -184,7 +229,7 @@ spec fn only_parks_fairly(
   now: Ticks,
 ) -> Bool {
   keeps_stays(before, after, now)
-    and after.job_count() == before.job_count()
+    and keeps_jobs(before, after)
     and after.demand <= before.demand
     and after.running.size <= before.running.size
     and every move in moves {

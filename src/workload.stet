@@ -21,6 +21,9 @@ pub data Settings {
 const fills_per_stay = 8
 
 pub fn Settings.minimum_stay(self) -> Positive {
+  claim if @stay is some(given) { result == given }
+  claim if @stay is none { result == min(8 * @memory * @disk, Int.max_value()) }
+
   // A stay that's too long for the clock is the same as one that lasts to its end.
   @stay else @memory.saturating_mul(@disk).saturating_mul(fills_per_stay)
 }
