@@ -5,9 +5,10 @@
 // one event to the next, so waiting costs nothing to simulate.
 import random
 import ./memory { Memory }
+import ./decisions { Move }
 import ./pages { JobId, Reference, Ticks }
 import ./program { Cursor }
-import ./scheduler { Move, Scheduler }
+import ./scheduler { Scheduler }
 import ./working_set { WorkingSet }
 import ./workload { Importance, Settings, Workload }
 

@@ -4,9 +4,9 @@
 // whatever it needs. It shares only the types of its input and output with the real one.
 import random
 import ./kernel { Control, JobOutcome, Outcome }
+import ./decisions { Action, Move }
 import ./pages { Access, Reference }
 import ./program { Span, Step }
-import ./scheduler { Action, Move }
 import ./workload { Job, Settings, Workload }
 
 data ModelJob {

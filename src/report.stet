@@ -1,7 +1,7 @@
 // Lays out the results as text.
 import unicode { Align }
 import ./kernel { Outcome }
-import ./scheduler { Action }
+import ./decisions { Action }
 import ./workload { Workload }
 
 // Compares two runs of a workload, which has at least one job.

@@ -1,15 +1,8 @@
 // The medium-term scheduler, which decides who sits out. It sees estimates, and never frames.
+import ./decisions { Action, Move, Place, place_after, respects_stays }
 import ./pages { JobId, PageCount, Positive, Ticks }
 import ./priority { Standing }
 import ./workload { Importance }
-
-pub type Action =
-  | shed        // parked because the running jobs need more than the memory
-  | rotate_out  // parked to give a more urgent job its turn
-  | bring_back
-
-// A decision for the kernel to carry out. `demand` is the running jobs' pages after it.
-pub data Move { tick: Ticks, job: JobId, action: Action, estimate: PageCount, demand: Int }
 
 pub type Scheduler {
   pub readonly memory: Positive,
@@ -75,6 +68,7 @@ pub fn Scheduler.review(edit self, now: Ticks) -> List<Move> {
   // Each return starts a stay, and nothing happens to a job until its stay is over.
   claim returns_start_stays(self, result, now)
   claim keeps_stays(old self, self, now)
+  claim respects_stays(result, @stay)
   claim every move in result { not (old self).is_staying(move.job, now) }
 
   // No job is lost or made up, and each keeps its estimate and importance, wherever it goes.
@@ -83,6 +77,13 @@ pub fn Scheduler.review(edit self, now: Ticks) -> List<Move> {
   // The machine isn't left empty while a job is parked.
   claim @parked.is_empty() or not @running.is_empty()
 
+  // The moves say just what happened, so a kernel that carries them out agrees with the scheduler.
+  claim every job: JobId {
+    place_after(result, job, (old self).place(job)) == @place(job)
+  }
+
+  claim describes(result, self, now)
+
   var moves = List<Move>()
   if @demand > @memory { @shed_load(now, edit moves) }
   while @most_urgent(now) is some(waiter) {
@@ -90,6 +91,11 @@ pub fn Scheduler.review(edit self, now: Ticks) -> List<Move> {
     invariant returns_start_stays(self, moves, now) and keeps_stays(old self, self, now)
     invariant every move in moves { not (old self).is_staying(move.job, now) }
     invariant keeps_jobs(old self, self)
+    invariant every job: JobId {
+      place_after(moves, job, (old self).place(job)) == @place(job)
+    }
+
+    invariant describes(moves, self, now) and respects_stays(moves, @stay)
 
     if not @has_room_for(waiter) { @make_room_for(waiter, now, edit moves) }
     if not @has_room_for(waiter) { break }
@@ -101,6 +107,7 @@ pub fn Scheduler.review(edit self, now: Ticks) -> List<Move> {
 
 fn Scheduler.shed_load(edit self, now: Ticks, edit moves: List<Move>) {
   claim only_parks_fairly(old self, self, old moves, moves, now)
+  claim records_moves(old self, self, old moves, moves, now)
 
   var candidates =
     @running.values().filter(standing => { standing.estimate > 0 and @may_park(standing, now) })
@@ -116,6 +123,7 @@ fn Scheduler.shed_load(edit self, now: Ticks, edit moves: List<Move>) {
 
   for leaver in priority.choose_to_park(candidates, @demand - @memory) {
     invariant only_parks_fairly(old self, self, old moves, moves, now)
+    invariant records_moves(old self, self, old moves, moves, now)
 
     @park(leaver.job, :shed, now, edit moves)
   }
@@ -124,6 +132,7 @@ fn Scheduler.shed_load(edit self, now: Ticks, edit moves: List<Move>) {
 // Parks jobs that the waiter outranks, but only if that's enough to let it in.
 fn Scheduler.make_room_for(edit self, waiter: Standing, now: Ticks, edit moves: List<Move>) {
   claim only_parks_fairly(old self, self, old moves, moves, now)
+  claim records_moves(old self, self, old moves, moves, now)
 
   candidates = @running.values().filter(standing => {
     @may_park(standing, now) and priority.outranks(waiter, standing, now, @stay)
@@ -133,6 +142,7 @@ fn Scheduler.make_room_for(edit self, waiter: Standing, now: Ticks, edit moves: 
   if candidates.size == @running.size or candidates.sum(standing => standing.estimate) >= needed {
     for leaver in priority.choose_to_park(candidates, needed) {
       invariant only_parks_fairly(old self, self, old moves, moves, now)
+      invariant records_moves(old self, self, old moves, moves, now)
 
       @park(leaver.job, :rotate_out, now, edit moves)
     }
@@ -174,6 +184,10 @@ fn Scheduler.bring_back(edit self, job: JobId, now: Ticks, edit moves: List<Move
 }
 
 // The terms of the claims above, which call none of the code that they judge.
+
+pub spec fn Scheduler.place(self, job: JobId) -> Place {
+  if @running.has(job) { :running } else if @parked.has(job) { :parked } else { :absent }
+}
 
 spec fn Scheduler.fits_or_is_alone(self) -> Bool {
   @running.values().sum(standing => standing.estimate) <= @memory or @running.size <= 1
@@ -232,8 +246,32 @@ spec fn only_parks_fairly(
     and keeps_jobs(before, after)
     and after.demand <= before.demand
     and after.running.size <= before.running.size
-    and every move in moves {
-      moves_before.has(move)
-        or (move.action is not :bring_back and not before.is_staying(move.job, now))
+    and moves_before.is_prefix_of(moves)
+    and every at in moves_before.size..moves.size {
+      moves[at].action is not :bring_back and not before.is_staying(moves[at].job, now)
     }
+}
+
+// Each move has the right tick, and its job's estimate.
+spec fn describes(moves: [Move], scheduler: Scheduler, now: Ticks) -> Bool {
+  every move in moves {
+    move.tick == now and scheduler.standing(move.job)?.estimate == move.estimate
+  }
+}
+
+// If the moves told the truth before, they still do.
+spec fn records_moves(
+  before: Scheduler,
+  after: Scheduler,
+  moves_before: [Move],
+  moves: [Move],
+  now: Ticks,
+) -> Bool {
+  (not describes(moves_before, before, now) or describes(moves, after, now)) and every job: JobId {
+    every start: Place {
+      if place_after(moves_before, job, start) == before.place(job) {
+        place_after(moves, job, start) == after.place(job)
+      }
+    }
+  }
 }

@@ -1,0 +1,38 @@
+// The scheduler's decisions, and what a list of them means. The scheduler claims that its moves
+// lead to its own state, and the kernel that it carries them out, both in the terms given here.
+import ./pages { JobId, PageCount, Ticks }
+
+pub type Action =
+  | shed        // parked because the running jobs need more than the memory
+  | rotate_out  // parked to give a more urgent job its turn
+  | bring_back
+
+// A decision for the kernel to carry out. `demand` is the running jobs' pages after it.
+pub data Move { tick: Ticks, job: JobId, action: Action, estimate: PageCount, demand: Int }
+
+// A job is absent before it arrives, and after it finishes.
+pub type Place = absent | running | parked
+
+// Where these moves take a job. It's none if one parks it when it isn't running, or brings it back
+// when it isn't parked.
+pub spec fn place_after(moves: [Move], job: JobId, start: Place) -> Place? {
+  last = moves.last() else return start
+  place = try place_after(moves[..moves.size - 1], job, start)
+  if last.job != job { return place }
+  match (place, last.action) {
+    (:running, :shed | :rotate_out) => Place.parked
+    (:parked, :bring_back) => Place.running
+    else => none
+  }
+}
+
+// No job is moved within `stay` ticks of a return.
+pub spec fn respects_stays(moves: [Move], stay: Int) -> Bool {
+  every later in 0..moves.size {
+    every earlier in 0..later {
+      if moves[earlier].action is :bring_back and moves[earlier].job == moves[later].job {
+        moves[later].tick >= moves[earlier].tick + stay
+      }
+    }
+  }
+}
