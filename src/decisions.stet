@@ -26,6 +26,11 @@ pub spec fn place_after(moves: [Move], job: JobId, start: Place) -> Place? {
   }
 }
 
+pub proof fn prefix_is_legal(moves: [Move], count: Int, job: JobId, start: Place) {
+  require 0 <= count <= moves.size and place_after(moves, job, start) is not none
+  claim place_after(moves[..count], job, start) is not none
+}
+
 // No job is moved within `stay` ticks of a return.
 pub spec fn respects_stays(moves: [Move], stay: Int) -> Bool {
   every later in 0..moves.size {

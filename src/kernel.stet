@@ -3,9 +3,11 @@
 // Ready jobs take turns on the processor. A job that faults queues for the disk, and its reference
 // completes when the page arrives, so even the worst thrashing makes progress. The clock jumps from
 // one event to the next, so waiting costs nothing to simulate.
+part kernel_rules
+
 import random
 import ./memory { Memory }
-import ./decisions { Move }
+import ./decisions { Move, Place, place_after }
 import ./pages { JobId, Reference, Ticks }
 import ./program { Cursor }
 import ./scheduler { Scheduler }
@@ -29,27 +31,29 @@ pub data Outcome { jobs: List<JobOutcome>, write_backs: Int, moves: List<Move> }
 pub data ClockOverflow {}
 
 pub fn run(workload: Workload, control: Control) -> Outcome fails ClockOverflow {
+  // References are made in one place, which has to prove that their job is running.
+  claim never uses Cursor.next except [Task.make_references]
+  claim if succeeds and control is :off { result.moves.is_empty() }
+
   var kernel = Kernel(workload)
   loop {
+    invariant kernel.is_sound()
+    invariant if control is :off { kernel.moves.is_empty() }
+
     kernel.admit_arrivals()
     kernel.finish_load()
     if control is :on and kernel.is_review_due { kernel.review() }
     kernel.start_load()
 
     next_event = kernel.next_event()
-    if kernel.ready.pop_front() is some(job) {
-      kernel.compute(job, next_event)
+    if kernel.ready.is_empty() {
+      kernel.idle_until(next_event else break)
     } else {
-      kernel.now = next_event else break
+      kernel.compute(next_event)
     }
   }
 
-  if kernel.tasks.any(task => task.activity is not :finished) { panic("a job was left behind") }
-  Outcome {
-    jobs: kernel.tasks.map(task => task.outcome),
-    write_backs: kernel.write_backs,
-    moves: kernel.moves,
-  }
+  kernel.outcome()
 }
 
 type Activity = expected | computing | faulted(Reference) | loading | finished
@@ -92,11 +96,18 @@ fn Kernel.new(workload: Workload) -> Kernel {
   claim result.memory.size == workload.settings.memory
   claim result.scheduler.memory == workload.settings.memory
   claim result.scheduler.stay == workload.settings.minimum_stay()
+  claim result.is_sound() and result.moves.is_empty()
 
   Workload { settings, jobs } = workload
   job_pages = jobs.map(job => program.address_space(job.steps))
   var tasks = List<Task>(), arrivals = List<Arrival>()
   for id, job in jobs {
+    invariant tasks.size == id
+    invariant every task in tasks { task.activity is :expected and task.parked_since is none }
+    invariant every other: JobId {
+      arrivals.count(arrival => arrival.job == other) == Int(other < id)
+    }
+
     tasks.push(Task {
       // With a random stream of its own, a job's references don't depend on who else is running.
       cursor: Cursor(job.steps, random.stream(settings.seed, id)),
@@ -117,6 +128,21 @@ fn Kernel.new(workload: Workload) -> Kernel {
   }
 }
 
+fn Kernel.outcome(self) -> Outcome {
+  proved require @is_sound() and @ready.is_empty() and @next_event() is none
+  proved require @moves.is_empty() or not @is_review_due
+
+  // No job is left behind.
+  claim every task in @tasks { task.activity is :finished }
+
+  prove every job: JobId { @place(job) is not :running }
+  prove every job: JobId { @scheduler.place(job) is not :running }
+  prove @scheduler.running.is_empty()
+  prove every job: JobId { @place(job) is :absent }
+
+  Outcome { jobs: @tasks.map(task => task.outcome), write_backs: @write_backs, moves: @moves }
+}
+
 // When a job next arrives, or the disk next needs attention.
 fn Kernel.next_event(self) -> Ticks? {
   arrival = @arrivals.first()?.tick
@@ -125,16 +151,39 @@ fn Kernel.next_event(self) -> Ticks? {
   min(disk, arrival else disk)
 }
 
+fn Kernel.idle_until(edit self, tick: Ticks) {
+  // The processor idles only while every running job waits for the disk, and the disk is at work.
+  proved require every job, task in @tasks {
+    if @scheduler.running.has(job) {
+      task.activity is :faulted(_) | :loading and @now < @disk_idle_at
+    }
+  }
+
+  proved require tick > @now
+
+  @now = tick
+}
+
 fn Kernel.admit_arrivals(edit self) {
+  proved require @is_sound()
+  claim @is_sound() and @no_arrival_is_due()
+
   while @arrivals.first() is some(arrival) and arrival.tick <= @now {
+    invariant @is_sound()
+
     @arrivals.pop_front()
     @scheduler.admit(arrival.job, arrival.importance, @now)
     @enter(arrival.job, :computing)
   }
 }
 
-// Runs a job until it faults, finishes or uses up its slice, or until the next sample or event.
-fn Kernel.compute(edit self, job: JobId, next_event: Ticks?) {
+// Runs the first ready job until it faults, finishes or uses up its slice, or until the next sample
+// or event.
+fn Kernel.compute(edit self, next_event: Ticks?) {
+  proved require @is_sound()
+  claim if succeeds { @is_sound() }
+
+  job = @ready.pop_front() else panic("some job is ready")
   edit task = @tasks[job]
   var budget = min(task.slice_left, task.until_sample)
   if next_event is some(tick) { budget = min(budget, tick - @now) }
@@ -170,6 +219,12 @@ fn Task.make_references(
   budget: Int,
   edit memory: Memory,
 ) -> (Int, Reference?) {
+  // A parked job makes no references.
+  proved require @place() is :running
+  claim every anyone: JobId {
+    memory.frames_held(anyone) == (old memory).frames_held(anyone)
+  }
+
   var made = 0
   while made < budget and @cursor.next() is some(reference) {
     made += 1
@@ -197,6 +252,9 @@ fn Kernel.enter(edit self, job: JobId, activity: Activity) {
 
 // Frames are only stolen here, while the disk is idle, so a page can't be stolen on its way in.
 fn Kernel.start_load(edit self) {
+  proved require @is_sound() and @no_load_is_done()
+  claim if succeeds { @is_sound() and @no_load_is_done() and @no_load_can_start() }
+
   if @now < @disk_idle_at { return }
   job = @faulted.pop_front() else return
   :faulted(reference) =
@@ -208,6 +266,9 @@ fn Kernel.start_load(edit self) {
 }
 
 fn Kernel.finish_load(edit self) {
+  proved require @is_sound()
+  claim @is_sound() and @no_load_is_done()
+
   some(Load { done_at, job }) = @load else return
   if @now < done_at { return }
   @load = none
@@ -234,15 +295,41 @@ fn Kernel.finish(edit self, job: JobId) {
 }
 
 fn Kernel.review(edit self) {
+  proved require @is_sound()
+  claim if succeeds { @is_sound() and not @is_review_due }
+
   @is_review_due = false
   @reviewed_at = @now
-  for move in @scheduler.review(@now) {
-    match move.action {
-      :shed | :rotate_out => @park(move.job)
-      :bring_back => @bring_back(move.job)
+  moves = @scheduler.review(@now)
+  for at, move in moves {
+    invariant @is_consistent()
+    invariant every job: JobId {
+      place_after(moves[..at], job, (old self).place(job)) == @place(job)
     }
 
-    @moves.push(move)
+    proof decisions.prefix_is_legal(moves, at + 1, move.job, (old self).place(move.job))
+    @carry_out(move)
+  }
+
+  @moves.extend(moves)
+}
+
+fn Kernel.carry_out(edit self, move: Move) {
+  proved require @is_consistent()
+  proved require @place(move.job)
+    == if move.action is :bring_back { Place.parked } else { Place.running }
+  claim if succeeds { @is_consistent() }
+  claim if succeeds {
+    @place(move.job) == if move.action is :bring_back { Place.running } else { Place.parked }
+  }
+
+  claim every other: JobId {
+    other == move.job or @place(other) == (old self).place(other)
+  }
+
+  match move.action {
+    :shed | :rotate_out => @park(move.job)
+    :bring_back => @bring_back(move.job)
   }
 }
 

@@ -7,8 +7,8 @@ import ./workload { Importance }
 pub type Scheduler {
   pub readonly memory: Positive,
   pub readonly stay: Positive,
-  running: Map<JobId, Standing> = Map(),
-  parked: Map<JobId, Standing> = Map(),
+  pub readonly running: Map<JobId, Standing> = Map(),
+  pub readonly parked: Map<JobId, Standing> = Map(),
   demand: Int = 0,
 }
   claim @demand == @running.values().sum(standing => standing.estimate)

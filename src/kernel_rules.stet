@@ -1,0 +1,64 @@
+// What holds between the kernel's steps. Only claims use these terms.
+part of kernel
+
+spec fn Kernel.is_sound(self) -> Bool {
+  @is_consistent() and @obeys_scheduler() and @will_fill_empty_machine()
+}
+
+// The kernel has each job where the scheduler says that it is, and only a move parks one.
+spec fn Kernel.obeys_scheduler(self) -> Bool {
+  every job: JobId {
+    @place(job) == @scheduler.place(job) and (@place(job) is not :parked or not @moves.is_empty())
+  }
+}
+
+spec fn Kernel.place(self, job: JobId) -> Place {
+  if job < @tasks.size { @tasks[job].place() } else { :absent }
+}
+
+spec fn Task.place(self) -> Place {
+  if @activity is :expected | :finished { return :absent }
+  if @parked_since is none { :running } else { :parked }
+}
+
+// The kernel's own tables agree. This also holds partway through a review's moves.
+spec fn Kernel.is_consistent(self) -> Bool {
+  @only_running_jobs_hold_frames()
+    and @queues_match_activities()
+    and (every task in @tasks { task.activity is not :expected or task.parked_since is none })
+    and (@load?.done_at else 0) <= @disk_idle_at
+}
+
+spec fn Kernel.only_running_jobs_hold_frames(self) -> Bool {
+  every job, task in @tasks { task.place() is :running or @memory.frames_held(job) == 0 }
+}
+
+// A running job is queued once for what it needs next, or else its page is being read. A parked job
+// is in no queue.
+spec fn Kernel.queues_match_activities(self) -> Bool {
+  every job, task in @tasks {
+    @ready.items().count(queued => queued == job)
+        == Int(task.activity is :computing and task.parked_since is none)
+      and @faulted.items().count(queued => queued == job)
+        == Int(task.activity is :faulted(_) and task.parked_since is none)
+      and @arrivals.items().count(arrival => arrival.job == job) == Int(task.activity is :expected)
+      and (@load is some(load) and load.job == job) == (task.activity is :loading)
+  }
+}
+
+// If the last running job finishes while another is parked, a review follows.
+spec fn Kernel.will_fill_empty_machine(self) -> Bool {
+  @scheduler.parked.is_empty() or not @scheduler.running.is_empty() or @is_review_due
+}
+
+// These three say that there's nothing more of one kind to do at this tick.
+
+spec fn Kernel.no_arrival_is_due(self) -> Bool {
+  @arrivals.items().is_empty() or @now < @arrivals.items()[0].tick
+}
+
+spec fn Kernel.no_load_is_done(self) -> Bool {
+  if @load is some(load) { @now < load.done_at } else { true }
+}
+
+spec fn Kernel.no_load_can_start(self) -> Bool { @faulted.is_empty() or @now < @disk_idle_at }
