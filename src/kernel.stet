@@ -7,7 +7,7 @@ part kernel_rules
 
 import random
 import ./memory { Memory }
-import ./decisions { Move, Place, place_after }
+import ./decisions { Move, Place, place_after, respects_stays }
 import ./pages { JobId, Reference, Ticks }
 import ./program { Cursor }
 import ./scheduler { Scheduler }
@@ -31,13 +31,20 @@ pub data Outcome { jobs: List<JobOutcome>, write_backs: Int, moves: List<Move> }
 pub data ClockOverflow {}
 
 pub fn run(workload: Workload, control: Control) -> Outcome fails ClockOverflow {
+  // In the whole run, no job is parked until the script's stay has passed since it returned.
+  claim if succeeds {
+    respects_stays(result.moves, workload.settings.minimum_stay())
+  }
+
   // References are made in one place, which has to prove that their job is running.
   claim never uses Cursor.next except [Task.make_references]
+
+  // The run without control parks nobody.
   claim if succeeds and control is :off { result.moves.is_empty() }
 
   var kernel = Kernel(workload)
   loop {
-    invariant kernel.is_sound()
+    invariant kernel.is_sound() and kernel.settings == workload.settings
     invariant if control is :off { kernel.moves.is_empty() }
 
     kernel.admit_arrivals()
@@ -90,12 +97,15 @@ type Kernel {
   is_review_due: Bool = false,
   moves: List<Move> = [],
 }
+  claim every method { @settings == old @settings }
+  claim every method except [review] { @moves == old @moves }
 
 fn Kernel.new(workload: Workload) -> Kernel {
   // The machine and its scheduler start with the script's memory and stay.
   claim result.memory.size == workload.settings.memory
   claim result.scheduler.memory == workload.settings.memory
   claim result.scheduler.stay == workload.settings.minimum_stay()
+  claim result.settings == workload.settings
   claim result.is_sound() and result.moves.is_empty()
 
   Workload { settings, jobs } = workload
@@ -303,6 +313,10 @@ fn Kernel.review(edit self) {
   moves = @scheduler.review(@now)
   for at, move in moves {
     invariant @is_consistent()
+    invariant every job, task in old @tasks {
+      job < @tasks.size and @tasks[job].activity == task.activity
+    }
+
     invariant every job: JobId {
       place_after(moves[..at], job, (old self).place(job)) == @place(job)
     }
@@ -316,6 +330,10 @@ fn Kernel.review(edit self) {
 
 fn Kernel.carry_out(edit self, move: Move) {
   proved require @is_consistent()
+  claim every job, task in old @tasks {
+    job < @tasks.size and @tasks[job].activity == task.activity
+  }
+
   proved require @place(move.job)
     == if move.action is :bring_back { Place.parked } else { Place.running }
   claim if succeeds { @is_consistent() }

@@ -2,7 +2,11 @@
 part of kernel
 
 spec fn Kernel.is_sound(self) -> Bool {
-  @is_consistent() and @obeys_scheduler() and @will_fill_empty_machine()
+  @is_consistent()
+    and @obeys_scheduler()
+    and @will_fill_empty_machine()
+    and @follows_settings()
+    and @remembers_stays()
 }
 
 // The kernel has each job where the scheduler says that it is, and only a move parks one.
@@ -44,6 +48,28 @@ spec fn Kernel.queues_match_activities(self) -> Bool {
       and @arrivals.items().count(arrival => arrival.job == job) == Int(task.activity is :expected)
       and (@load is some(load) and load.job == job) == (task.activity is :loading)
   }
+}
+
+spec fn Kernel.follows_settings(self) -> Bool {
+  @memory.size == @settings.memory
+    and @scheduler.memory == @settings.memory
+    and @scheduler.stay == @settings.minimum_stay()
+}
+
+// No stay has been cut short, and the scheduler knows of each one that's under way.
+spec fn Kernel.remembers_stays(self) -> Bool {
+  respects_stays(@moves, @scheduler.stay) and every move in @moves {
+    if move.action is :bring_back and @now < move.tick + @scheduler.stay {
+      @has_finished(move.job)
+        or (@scheduler.running.get(move.job) is some(standing)
+          and standing.has_returned
+          and standing.since == move.tick)
+    }
+  }
+}
+
+spec fn Kernel.has_finished(self, job: JobId) -> Bool {
+  job < @tasks.size and @tasks[job].activity is :finished
 }
 
 // If the last running job finishes while another is parked, a review follows.
