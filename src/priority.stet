@@ -44,6 +44,11 @@ fn weighted_wait(parked: Standing, now: Ticks) -> i128 {
 // Chooses the lightest jobs that free `needed` pages between them, or all if that's too few.
 pub fn choose_to_park(candidates: [Standing], needed: Int) -> List<Standing> {
   claim every job in result { candidates.has(job) }
+  claim if candidates.sum(job => job.estimate) >= needed {
+    result.sum(job => job.estimate) >= needed
+  } else {
+    result.size == candidates.size
+  }
 
   // Usually only one or two have to go, so a heap is much cheaper than a sort.
   var by_weight = Heap<Standing>()
@@ -53,6 +58,8 @@ pub fn choose_to_park(candidates: [Standing], needed: Int) -> List<Standing> {
   while surplus < 0 and by_weight.pop(leaves_before) is some(job) {
     invariant every queued in by_weight.unordered() { candidates.has(queued) }
     invariant every light in lightest { candidates.has(light) }
+    invariant is_permutation(lightest + by_weight.items(), candidates)
+    invariant surplus == lightest.sum(light => light.estimate) - needed
 
     surplus += job.estimate
     lightest.push(job)
@@ -60,7 +67,16 @@ pub fn choose_to_park(candidates: [Standing], needed: Int) -> List<Standing> {
 
   // The last job may free so much that some of the earlier ones can stay after all.
   var chosen = List<Standing>()
-  for job in reverse lightest {
+  spec has_enough = surplus >= 0
+  for at, job in reverse lightest {
+    invariant surplus
+      == lightest[..at].sum(light => light.estimate) + chosen.sum(light => light.estimate) - needed
+    invariant if has_enough {
+      surplus >= 0
+    } else {
+      surplus < 0 and chosen.size == lightest.size - at
+    }
+
     if job.estimate <= surplus { surplus -= job.estimate } else { chosen.push(job) }
   }
 

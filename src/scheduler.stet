@@ -77,6 +77,9 @@ pub fn Scheduler.review(edit self, now: Ticks) -> List<Move> {
   // The machine isn't left empty while a job is parked.
   claim @parked.is_empty() or not @running.is_empty()
 
+  // A review stops only at a job that can't return, even if all that may make way for it did.
+  claim @parked.is_empty() or any _, waiter in @parked { @is_kept_out(waiter, now) }
+
   // The moves say just what happened, so a kernel that carries them out agrees with the scheduler.
   claim every job: JobId {
     place_after(result, job, (old self).place(job)) == @place(job)
@@ -133,6 +136,7 @@ fn Scheduler.shed_load(edit self, now: Ticks, edit moves: List<Move>) {
 fn Scheduler.make_room_for(edit self, waiter: Standing, now: Ticks, edit moves: List<Move>) {
   claim only_parks_fairly(old self, self, old moves, moves, now)
   claim records_moves(old self, self, old moves, moves, now)
+  claim @has_room_for(waiter) or (@is_kept_out(waiter, now) and identical(@parked, old @parked))
 
   candidates = @running.values().filter(standing => {
     @may_park(standing, now) and priority.outranks(waiter, standing, now, @stay)
@@ -140,7 +144,10 @@ fn Scheduler.make_room_for(edit self, waiter: Standing, now: Ticks, edit moves: 
 
   needed = @demand + waiter.estimate - @memory
   if candidates.size == @running.size or candidates.sum(standing => standing.estimate) >= needed {
-    for leaver in priority.choose_to_park(candidates, needed) {
+    leavers = priority.choose_to_park(candidates, needed)
+    for at, leaver in leavers {
+      invariant @running.size == old @running.size - at
+      invariant @demand == old @demand - leavers[..at].sum(standing => standing.estimate)
       invariant only_parks_fairly(old self, self, old moves, moves, now)
       invariant records_moves(old self, self, old moves, moves, now)
 
@@ -216,6 +223,19 @@ spec fn leaves_others_alone(before: Scheduler, after: Scheduler, job: JobId) -> 
 
 spec fn Scheduler.is_staying(self, job: JobId, now: Ticks) -> Bool {
   @running.get(job) is some(standing) and standing.has_returned and now < standing.since + @stay
+}
+
+// The waiter doesn't fit beside the jobs that are in a stay, or that it doesn't outrank yet.
+spec fn Scheduler.is_kept_out(self, waiter: Standing, now: Ticks) -> Bool {
+  keepers = @running.values().filter(standing => @keeps_place(standing, waiter, now))
+  not keepers.is_empty() and keepers.sum(standing => standing.estimate) + waiter.estimate > @memory
+}
+
+// Time ends both of these reasons, for every job.
+spec fn Scheduler.keeps_place(self, standing: Standing, waiter: Standing, now: Ticks) -> Bool {
+  (standing.has_returned and now < standing.since + @stay)
+    or waiter.importance * (now - waiter.since) * max(standing.estimate, 1)
+      <= standing.importance * @stay * max(waiter.estimate, 1)
 }
 
 spec fn keeps_stays(before: Scheduler, after: Scheduler, now: Ticks) -> Bool {
