@@ -298,3 +298,37 @@ test "it matches on fixed workloads, which make every kind of move often" {
 
   for action in Action.all { expect moves.count(move => move.action == action) > 200 }
 }
+
+// Adds a stream of overlapping jobs, most of which finish before their first sample, and shrinks
+// the machine so that the long jobs often have to run alone.
+fn drawn_stream(seed: Int) -> (Workload, List<List<Reference>>) {
+  var (workload, references) = drawn_workload(seed)
+  var rng = random.new(seed)
+  workload.settings.memory = rng.between(1, 4)
+  workload.settings.stay = rng.between(1, 20)
+  for tick in 0..200 by 5 {
+    count = rng.between(1, 4)
+    steps: List<Step> = [:scatter(:read, Span { first: 0, last: 0 }, count)]
+    workload.jobs.push(Job { name: "at{tick}", arrives: tick, steps })
+    references.push(List.filled(count, Reference { page: 0, access: :read }))
+  }
+
+  (workload, references)
+}
+
+test "it matches while jobs keep arriving" (seed: Int, control: Control) {
+  (workload, references) = drawn_stream(seed)
+  expect kernel.run(workload, control) == modeled(workload, references, control)
+}
+
+test "it matches on fixed streams, which often displace a job that has no sample" {
+  var displaced = 0
+  for seed in 0..60 {
+    (workload, references) = drawn_stream(seed)
+    outcome = kernel.run(workload, :on)
+    expect outcome == modeled(workload, references, :on)
+    displaced += outcome.moves.count(move => move.action is :rotate_out and move.estimate == 0)
+  }
+
+  expect displaced > 60
+}

@@ -113,3 +113,38 @@ test "a job that would fit doesn't overtake a more urgent one" {
   scheduler.set_estimate(0, 50)
   expect scheduler.decisions(10) == ""
 }
+
+type FewPages = Int where 0 <= it <= 12
+type LowImportance = Int where 1 <= it <= 2
+type FewJobs = List<(FewPages, LowImportance)> where 1 <= it.size <= 4
+
+test "every long job gets its turns, whatever short jobs keep arriving" (
+  long: FewJobs,
+  short: FewJobs,
+) {
+  // One job is at most 24 times as heavy as another. So once a job has been out for 24 rounds of
+  // stays, no other can overtake it twice in the next.
+  stay = 3
+  longest_wait = 25 * long.size * (stay + 1)
+
+  var scheduler = Scheduler(10, stay), last_ran = List.filled(long.size, 0)
+  for job, (estimate, importance) in long {
+    scheduler.admit(job, importance, 0)
+    scheduler.set_estimate(job, estimate)
+  }
+
+  for now in 0..2 * longest_wait {
+    // A short job arrives at every tick, and lasts for two.
+    newcomer = long.size + now
+    (estimate, importance) = short[now % short.size]
+    scheduler.admit(newcomer, importance, now)
+    scheduler.set_estimate(newcomer, estimate)
+    if now >= 2 { scheduler.retire(newcomer - 2) }
+
+    _ = scheduler.review(now)
+    for job in 0..long.size {
+      if scheduler.running.has(job) { last_ran[job] = now }
+      expect now - last_ran[job] <= longest_wait
+    }
+  }
+}
