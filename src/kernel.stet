@@ -113,7 +113,10 @@ fn Kernel.new(workload: Workload) -> Kernel {
   var tasks = List<Task>(), arrivals = List<Arrival>()
   for id, job in jobs {
     invariant tasks.size == id
-    invariant every task in tasks { task.activity is :expected and task.parked_since is none }
+    invariant every task in tasks {
+      task.activity is :expected and task.parked_since is none and task.until_sample > 0
+    }
+
     invariant every other: JobId {
       arrivals.count(arrival => arrival.job == other) == Int(other < id)
     }
@@ -191,7 +194,13 @@ fn Kernel.admit_arrivals(edit self) {
 // or event.
 fn Kernel.compute(edit self, next_event: Ticks?) {
   proved require @is_sound()
+  proved require if next_event is some(tick) { @now < tick }
   claim if succeeds { @is_sound() }
+
+  // A turn is never empty: the job makes a reference, or finishes.
+  claim if succeeds {
+    (old @ready).items().first() is some(first) and has_advanced(old self, self, first)
+  }
 
   job = @ready.pop_front() else panic("some job is ready")
   edit task = @tasks[job]
@@ -233,6 +242,10 @@ fn Task.make_references(
   proved require @place() is :running
   claim every anyone: JobId {
     memory.frames_held(anyone) == (old memory).frames_held(anyone)
+  }
+
+  claim if budget > 0 {
+    0 <= result.0 <= budget and (result.0 > 0 or (@cursor.is_done() and result.1 is none))
   }
 
   var made = 0

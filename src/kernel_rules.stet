@@ -29,6 +29,7 @@ spec fn Task.place(self) -> Place {
 spec fn Kernel.is_consistent(self) -> Bool {
   @only_running_jobs_hold_frames()
     and @queues_match_activities()
+    and @has_budgets()
     and (every task in @tasks { task.activity is not :expected or task.parked_since is none })
     and (@load?.done_at else 0) <= @disk_idle_at
 }
@@ -48,6 +49,21 @@ spec fn Kernel.queues_match_activities(self) -> Bool {
       and @arrivals.items().count(arrival => arrival.job == job) == Int(task.activity is :expected)
       and (@load is some(load) and load.job == job) == (task.activity is :loading)
   }
+}
+
+// A job that's ready may make at least one reference before its next sample, and in its slice.
+spec fn Kernel.has_budgets(self) -> Bool {
+  every task in @tasks {
+    task.until_sample > 0
+      and (task.slice_left > 0 or task.activity is not :computing or task.parked_since is not none)
+  }
+}
+
+spec fn has_advanced(before: Kernel, later: Kernel, job: JobId) -> Bool {
+  job < before.tasks.size
+    and job < later.tasks.size
+    and (later.has_finished(job)
+      or later.tasks[job].outcome.references > before.tasks[job].outcome.references)
 }
 
 spec fn Kernel.follows_settings(self) -> Bool {
