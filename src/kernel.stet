@@ -39,12 +39,16 @@ pub fn run(workload: Workload, control: Control) -> Outcome fails ClockOverflow 
   // References are made in one place, which has to prove that their job is running.
   claim never uses Cursor.next except [Task.make_references]
 
+  // Every job in the script has an outcome.
+  claim if succeeds { result.jobs.size == workload.jobs.size }
+
   // The run without control parks nobody.
   claim if succeeds and control is :off { result.moves.is_empty() }
 
   var kernel = Kernel(workload)
   loop {
     invariant kernel.is_sound() and kernel.settings == workload.settings
+    invariant kernel.tasks.size == workload.jobs.size
     invariant if control is :off { kernel.moves.is_empty() }
 
     kernel.admit_arrivals()
@@ -97,7 +101,9 @@ type Kernel {
   is_review_due: Bool = false,
   moves: List<Move> = [],
 }
-  claim every method { @settings == old @settings }
+  claim every method {
+    @settings == old @settings and @tasks.size == old @tasks.size
+  }
   claim every method except [review] { @moves == old @moves }
 
 fn Kernel.new(workload: Workload) -> Kernel {
@@ -105,7 +111,7 @@ fn Kernel.new(workload: Workload) -> Kernel {
   claim result.memory.size == workload.settings.memory
   claim result.scheduler.memory == workload.settings.memory
   claim result.scheduler.stay == workload.settings.minimum_stay()
-  claim result.settings == workload.settings
+  claim result.settings == workload.settings and result.tasks.size == workload.jobs.size
   claim result.is_sound() and result.moves.is_empty()
 
   Workload { settings, jobs } = workload
@@ -320,6 +326,9 @@ fn Kernel.finish(edit self, job: JobId) {
 fn Kernel.review(edit self) {
   proved require @is_sound()
   claim if succeeds { @is_sound() and not @is_review_due }
+
+  // Each move is recorded with the tick at which it was carried out.
+  claim if succeeds { records_moves(old self, self) }
 
   @is_review_due = false
   @reviewed_at = @now

@@ -72,6 +72,14 @@ spec fn Kernel.follows_settings(self) -> Bool {
     and @scheduler.stay == @settings.minimum_stay()
 }
 
+spec fn records_moves(before: Kernel, later: Kernel) -> Bool {
+  if not before.moves.is_prefix_of(later.moves) { return false }
+  added = later.moves[before.moves.size..]
+  (every move in added { move.tick == later.now }) and every job: JobId {
+    place_after(added, job, before.place(job)) == later.place(job)
+  }
+}
+
 // No stay has been cut short, and the scheduler knows of each one that's under way.
 spec fn Kernel.remembers_stays(self) -> Bool {
   respects_stays(@moves, @scheduler.stay) and every move in @moves {
