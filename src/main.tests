@@ -83,3 +83,26 @@ test "--set overrides the script" with scenarios {
       == refusal(2, "--set: expected NAME=VALUE, but found 'stay'")
   })
 }
+
+test "--moves tells a rotation from an overload" with scenarios {
+  jobs = "job a\nrepeat 4\nread 0-1\nend\njob b\nrepeat 3\nread 0-1\nend"
+  moves = """
+    tick  job  move         its pages  running pages
+       4  b    parked               2         2 of 2
+       9  a    rotated out          2         0 of 2
+       9  b    returned             2         2 of 2
+      15  a    returned             2         2 of 2
+
+    """
+
+  with_tool(() => {
+    result = run_command("--moves", input: "memory 2\ndisk 1\nsample 2\nreview 1\nstay 4\n{jobs}")
+    expect result.stdout.starts_with("{moves}\n")
+  })
+}
+
+test "an unknown option is refused" with scenarios {
+  with_tool(() => {
+    expect run_command("pair --fast") == refusal(2, "unknown option --fast (see --help)")
+  })
+}
