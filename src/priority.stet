@@ -27,18 +27,24 @@ pub fn leaves_before(a: Standing, b: Standing) -> Bool {
 // The more urgent job returns first. Of equals, it's the one that's been out longer, or the earlier
 // job.
 pub fn returns_before(a: Standing, b: Standing, now: Ticks) -> Bool {
-  (weighted_wait(b, now) * weighed_pages(a), a.since, a.job)
-    < (weighted_wait(a, now) * weighed_pages(b), b.since, b.job)
+  (scaled_urgency(b, now - b.since, a), a.since, a.job)
+    < (scaled_urgency(a, now - a.since, b), b.since, b.job)
 }
 
 // A running job defends its place with the urgency that it would have after one stay out.
 pub fn outranks(parked: Standing, running: Standing, now: Ticks, stay: Ticks) -> Bool {
-  weighted_wait(parked, now) * weighed_pages(running)
-    > i128(running.importance) * stay * weighed_pages(parked)
+  claim result
+    == (parked.importance * (now - parked.since) * max(running.estimate, 1)
+      > running.importance * stay * max(parked.estimate, 1))
+
+  scaled_urgency(parked, now - parked.since, running) > scaled_urgency(running, stay, parked)
 }
 
-fn weighted_wait(parked: Standing, now: Ticks) -> i128 {
-  i128(parked.importance) * (now - parked.since)
+// A job's urgency after some time out, times its own pages and its rival's. Multiplying the two
+// small factors first leaves only one wide multiplication.
+fn scaled_urgency(job: Standing, ticks_out: Int, rival: Standing) -> i128 {
+  factor = u64(job.importance) * u64(weighed_pages(rival))
+  i128(factor) * ticks_out
 }
 
 // Chooses the lightest jobs that free `needed` pages between them, or all if that's too few.
