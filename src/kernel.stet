@@ -57,11 +57,7 @@ pub fn run(workload: Workload, control: Control) -> Outcome fails ClockOverflow 
     kernel.start_load()
 
     next_event = kernel.next_event()
-    if kernel.ready.is_empty() {
-      kernel.idle_until(next_event else break)
-    } else {
-      kernel.compute(next_event)
-    }
+    if not kernel.compute(next_event) { kernel.idle_until(next_event else break) }
   }
 
   kernel.outcome()
@@ -197,18 +193,19 @@ fn Kernel.admit_arrivals(edit self) {
 }
 
 // Runs the first ready job until it faults, finishes or uses up its slice, or until the next sample
-// or event.
-fn Kernel.compute(edit self, next_event: Ticks?) {
+// or event. Returns false if no job is ready.
+fn Kernel.compute(edit self, next_event: Ticks?) -> Bool {
   proved require @is_sound()
   proved require if next_event is some(tick) { @now < tick }
   claim if succeeds { @is_sound() }
 
   // A turn is never empty: the job makes a reference, or finishes.
-  claim if succeeds {
+  claim if succeeds { result == not (old @ready).is_empty() }
+  claim if succeeds and result {
     (old @ready).items().first() is some(first) and has_advanced(old self, self, first)
   }
 
-  job = @ready.pop_front() else panic("some job is ready")
+  job = @ready.pop_front() else return false
   edit task = @tasks[job]
   var budget = min(task.slice_left, task.until_sample)
   if next_event is some(tick) { budget = min(budget, tick - @now) }
@@ -235,6 +232,8 @@ fn Kernel.compute(edit self, next_event: Ticks?) {
   } else {
     @ready.push_front(job)
   }
+
+  true
 }
 
 // The hot loop. Returns how many references were made, and the last one if it faulted.
