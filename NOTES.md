@@ -4,9 +4,12 @@
 - **What does "fit" mean?** Here, the job's estimate plus the running jobs' estimates is at most the
   memory. Free frames don't come into it, since a busy machine has none.
 - **Does a new job have to fit?** The spec limits only returns. A new job starts at once, since it has
-  no history. It has no minimum stay. Until its first sample it takes up no room, and is weighed as one
-  page. In that time it's parked only for a job that outranks it and has to run alone, which a stream of
-  short jobs would otherwise keep out for good.
+  no history, and it has no minimum stay. Until its first sample it takes up no room, and is weighed as
+  one page. In that time it's parked only for a job that outranks it and has to run alone, which a
+  stream of short jobs would otherwise keep out.
+- **Should arrivals wait when there's a backlog?** They don't, so new jobs can thrash before their first
+  samples, and a stream of them can outrun the machine. Then all waits grow, and a light job may be out
+  until the arrivals stop. Holding them back would mean that a new job no longer starts at once.
 - **What if a job outgrows the memory during its stay?** The stay wins. Other jobs are parked in its
   place, even more important ones, and if all are in their stays the machine pages until one ends.
 

@@ -71,7 +71,8 @@ Every page has a byte of history, which a reference marks and each sample shifts
 the number of its pages whose history isn't zero.
 
 A job's *weight* is its importance divided by its estimate, and a parked job's *urgency* is its weight
-times its time out. At a review, which a sample or a finished job prompts:
+times its time out. A job with no sample yet is weighed as one page. At a review, which a sample or a
+finished job prompts:
 1. If the running jobs' estimates exceed the memory, the lightest are parked. A parked job gives up
    all its frames, and its dirty pages are written out.
 2. The most urgent parked job returns if it fits. If it doesn't, it may displace jobs whose weight
@@ -84,17 +85,41 @@ It simulates about 200 million references a second, or 15 million if they all fa
 every job that's present, so a crowd of 10,000 jobs with 10,000 references each takes some 15 seconds.
 
 ## What's proved, and what's tested
-Proved, of the scheduler's decisions and the kernel's memory:
-- If a review brings a job back, the running jobs' estimates then fit in the memory, or that job is alone.
-- Each return starts a stay, and no review parks a job before its stay is over.
-- A review never changes the number of jobs, or leaves the machine empty while a job is parked.
+Proved of the scheduler, for any estimates that it's given:
+- If a review brings a job back, then at its end the running jobs' estimates fit in the memory, or that
+  job is alone. A job keeps its estimate and its importance while it's parked, and when it returns.
+- A review loses no job and makes none up, and no job is both running and parked. An arrival, a sample
+  or a finish changes no other job's place, estimate or stay.
+- A review leaves jobs parked only if one of them can't fit beside the jobs that are in a stay, or that
+  it doesn't outrank yet. So it never leaves the machine empty while a job is parked. That this one is
+  the most urgent is only tested.
+
+Proved of the kernel, between the steps of any run (src/kernel_rules.stet):
+- It and its scheduler use the memory and the stay in the settings. Reading those from the script and
+  `--set` is only tested.
+- No job is parked until a whole stay has passed since it returned. The run without control parks nobody.
+- It has each job where the scheduler says that it is, and records each move with its tick.
+- A parked job holds no frames and makes no references.
+- A running job is queued once for the processor or the disk, or its page is being read. In each turn on
+  the processor, a job makes a reference or finishes. The processor idles only while every running job
+  waits for a busy disk. The order within the queues is only tested.
+- If a run gives an outcome, every job has finished.
+
+Proved of the memory and the histories:
 - Free frames and the page tables' resident pages always add up to the machine's memory exactly.
+- Each frame is either free, once, or holds one resident page of one job. No page has two frames.
+- A sample counts just the pages that were recorded in its last `window` intervals. That the kernel
+  records each reference, samples on time and passes the count to the scheduler is only tested.
 
-Checked as it runs: a page is loaded only if it's absent and evicted only if it's resident, a job that
-arrives or returns isn't running already, and every job has finished at the end. The proofs rely on
-all but the last of those checks.
+The proofs don't show that a run ends, or that it never panics. They rely on these checks, which are made
+as it runs: a page is loaded only if it's absent and evicted only if it's resident, a job that arrives is
+new to the scheduler, and a job that's chosen to leave is running.
 
-Only tested: that the estimates are right, who is chosen, that nobody starves, that no frame is handed
-out twice, that the kernel gives the scheduler the right facts and carries out its decisions, that both
-runs make the same references, the timing, the script reader and the report. On generated workloads,
-every time, count and decision has to match a plain tick-by-tick model (src/model.tests).
+Also only tested: when reviews happen, that an overload is relieved, who is chosen, which page is evicted,
+that both runs make the same references, the timing, the script reader and the report. On generated
+workloads, with and without a stream of arrivals, every time, count and decision has to match a plain
+tick-by-tick model (src/model.tests).
+
+Starvation is only tested too. On generated mixes, each long job has to get a turn within a fixed time
+while short jobs keep arriving. That holds only while the machine keeps up with them. If a backlog keeps
+growing, a light job can be out until the arrivals stop (see NOTES.md).
