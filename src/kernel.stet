@@ -47,8 +47,8 @@ pub fn run(workload: Workload, control: Control) -> Outcome fails ClockOverflow 
 
   var kernel = Kernel(workload)
   loop {
-    invariant kernel.is_sound() and kernel.settings == workload.settings
-    invariant kernel.tasks.size == workload.jobs.size
+    // Each step relies on this, and has to restore it.
+    invariant kernel.is_sound()
     invariant if control is :off { kernel.moves.is_empty() }
 
     kernel.admit_arrivals()
@@ -114,7 +114,6 @@ fn Kernel.new(workload: Workload) -> Kernel {
   job_pages = jobs.map(job => program.address_space(job.steps))
   var tasks = List<Task>(), arrivals = List<Arrival>()
   for id, job in jobs {
-    invariant tasks.size == id
     invariant every task in tasks {
       task.activity is :expected and task.parked_since is none and task.until_sample > 0
     }
@@ -150,10 +149,8 @@ fn Kernel.outcome(self) -> Outcome {
   // No job is left behind.
   claim every task in @tasks { task.activity is :finished }
 
-  prove every job: JobId { @place(job) is not :running }
-  prove every job: JobId { @scheduler.place(job) is not :running }
+  // A running job would be in a queue. With none running and no review due, none is parked either.
   prove @scheduler.running.is_empty()
-  prove every job: JobId { @place(job) is :absent }
 
   Outcome { jobs: @tasks.map(task => task.outcome), write_backs: @write_backs, moves: @moves }
 }

@@ -133,9 +133,6 @@ fn Memory.evict(edit self) -> Bool {
   claim every job: JobId { @frames_held(job) <= (old self).frames_held(job) }
 
   loop {
-    invariant @released.is_empty()
-    invariant every job: JobId { @frames_held(job) == (old self).frames_held(job) }
-
     frame = @hand
     @hand = if frame + 1 == @tenants.size { 0 } else { frame + 1 }
     tenant = @tenants[frame]

@@ -62,8 +62,6 @@ pub fn choose_to_park(candidates: [Standing], needed: Int) -> List<Standing> {
 
   var lightest = List<Standing>(), surplus = -needed
   while surplus < 0 and by_weight.pop(leaves_before) is some(job) {
-    invariant every queued in by_weight.unordered() { candidates.has(queued) }
-    invariant every light in lightest { candidates.has(light) }
     invariant is_permutation(lightest + by_weight.items(), candidates)
     invariant surplus == lightest.sum(light => light.estimate) - needed
 

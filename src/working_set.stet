@@ -73,6 +73,8 @@ pub fn WorkingSet.sample(edit self) -> PageCount {
   estimate = @recent.size
   var kept = 0
   for at in 0..estimate {
+    // `recent[..kept]` has the aged pages that still count, and `recent[at..]` those yet to be
+    // aged.
     invariant 0 <= kept <= at
       and @recent.size == estimate
       and @histories.size == old @histories.size
