@@ -115,10 +115,11 @@ The proofs don't show that a run ends, or that it never panics. They rely on the
 as it runs: a page is loaded only if it's absent and evicted only if it's resident, a job that arrives is
 new to the scheduler, and a job that's chosen to leave is running.
 
-Also only tested: when reviews happen, that an overload is relieved, who is chosen, which page is evicted,
-that both runs make the same references, the timing, the script reader and the report. On generated
-workloads, with and without a stream of arrivals, every time, count and decision has to match a plain
-tick-by-tick model (src/model.tests).
+Also only tested: when reviews happen, that an overload is relieved, who is parked and that no more are
+than it takes, that a fault brings its page in, which page is evicted, that both runs make the same
+references, the timing, the script reader and the report. On generated workloads, with and without a
+stream of arrivals, every time, count and decision has to match a plain tick-by-tick model
+(src/model.tests).
 
 Starvation is only tested too. On generated mixes, each long job has to get a turn within a fixed time
 while short jobs keep arriving. That holds only while the machine keeps up with them. If a backlog keeps
