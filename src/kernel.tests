@@ -1,3 +1,4 @@
+import tasks
 import ./script
 
 // Scripts are written on one line here, with a semicolon for each line break.
@@ -39,6 +40,12 @@ test "a run that outlasts the clock fails" {
   expect uncontrolled("disk 1; job a arrives {last - 2}; read 0").finishes() == [last]
   expect uncontrolled("job a arrives {last}; read 0") fails ClockOverflow {}
   expect uncontrolled("disk {last}; job a; read 0") fails ClockOverflow {}
+}
+
+test "jobs that each read one high page take little real memory" {
+  lines = List.filled_by(100, job => "job j{job}; read 10000000").join("; ")
+  outcome = tasks.isolated(limits: tasks.Limits { memory: 16 << 20 }, () => controlled(lines))
+  expect outcome.finishes() == List.filled_by(100, job => 50 * job + 51)
 }
 
 const two_sweeps = "job a; repeat 500; read 0-59; end; job b; repeat 500; read 0-59; end"

@@ -25,3 +25,6 @@ expect_cure 10,000,000
 
 printf 'job sparse\nread 0 4294967295 0\n' | "$PROGRAM" --set memory=9223372036854775807 > out
 expect_line '^page faults +2 +2$'
+
+seq 20000 | awk '{ print "job j" $1; print "read 4294967295" }' | "$PROGRAM" > out
+expect_line '^page faults +20,000 +20,000$'
