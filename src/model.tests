@@ -3,6 +3,7 @@
 // It advances one tick at a time, keeps every reference in place of histories, and searches for
 // whatever it needs. It shares only the types of its input and output with the real one.
 import random
+import tasks
 import ./kernel { Control, JobOutcome, Outcome }
 import ./decisions { Action, Move }
 import ./pages { Access, Reference }
@@ -241,8 +242,9 @@ fn Model.record(edit self, job: Int, action: Action) {
   @moves.push(Move { tick: @now, job, action, estimate: @jobs[job].estimate, demand })
 }
 
-// Draws a small, crowded workload, and writes out each job's references in full.
-fn drawn_workload(seed: Int) -> (Workload, List<List<Reference>>) {
+// Draws a small, crowded workload, and writes out each job's references in full. A sparse one makes
+// as few references, but to pages anywhere in the address space.
+fn drawn_workload(seed: Int, is_sparse: Bool = false) -> (Workload, List<List<Reference>>) {
   var rng = random.new(seed), jobs = List<Job>(), references = List<List<Reference>>()
   settings = Settings {
     memory: rng.between(1, 24),
@@ -260,8 +262,13 @@ fn drawn_workload(seed: Int) -> (Workload, List<List<Reference>>) {
     for _ in 0..rng.between(1, 4) {
       access: Access = if rng.chance(0.4) { :write } else { :read }
       (first, size, rounds) = (rng.below(8), rng.between(1, 10), rng.between(1, 8))
-      span = Span { first: u32(first), last: u32(first + size - 1) }
       is_random = rng.chance(0.3)
+      span = if is_sparse {
+        distant_span(edit rng, if is_random { 1 << rng.between(0, 32) } else { size })
+      } else {
+        Span { first: u32(first), last: u32(first + size - 1) }
+      }
+
       if is_random {
         steps.push(:scatter(access, span, size * rounds))
       } else {
@@ -269,8 +276,8 @@ fn drawn_workload(seed: Int) -> (Workload, List<List<Reference>>) {
       }
 
       for count in 0..size * rounds {
-        offset = if is_random { dice.below(size) } else { count % size }
-        made.push(Reference { page: u32(first + offset), access })
+        offset = if is_random { dice.below(span.size()) } else { count % size }
+        made.push(Reference { page: u32(span.first + offset), access })
       }
     }
 
@@ -282,9 +289,25 @@ fn drawn_workload(seed: Int) -> (Workload, List<List<Reference>>) {
   (Workload { settings, jobs }, references)
 }
 
+// It starts just below a power of two, so that different pages often share their low bits.
+fn distant_span(edit rng: random.Rng, size: Int) -> Span {
+  first = ((1 << rng.between(0, 32)) - rng.below(8)).clamp(0, (1 << 32) - size)
+  Span { first: u32(first), last: u32(first + size - 1) }
+}
+
 test "the kernel matches the model" (seed: Int, control: Control) {
   (workload, references) = drawn_workload(seed)
   expect kernel.run(workload, control) == modeled(workload, references, control)
+}
+
+test "it matches wherever the pages are, and a few references take little real memory" (
+  seed: Int,
+  control: Control,
+) {
+  (workload, references) = drawn_workload(seed, is_sparse: true)
+  limits = tasks.Limits { memory: 4 << 20 }
+  outcome = tasks.isolated(limits, () => kernel.run(workload, control))
+  expect outcome == modeled(workload, references, control)
 }
 
 test "it matches on fixed workloads, which make every kind of move often" {
