@@ -48,8 +48,8 @@ job slope importance 3         # Importance is 1 unless it's given.
 job shade arrives 5000         # A job arrives at tick 0 unless it says so.
   read 30000 among 0-79
 ```
-Each job has its own pages, with 32-bit numbers. Its tables reserve two bytes of address space for each
-page up to its highest, but take real memory only where they're touched.
+Each job has its own pages, with 32-bit numbers. Only the pages that it touches take real memory: a few
+bytes each if they're neighbors, or a few hundred if they're far apart.
 
 | Setting | Default | Meaning |
 |-|-|-|
@@ -81,8 +81,9 @@ finished job prompts:
 So of two equal-sized jobs that can't share the machine, one that's three times as important stays in
 three times as long.
 
-It simulates about 200 million references a second, or 15 million if they all fault. A review looks at
-every job that's present, so a crowd of 10,000 jobs with 10,000 references each takes some 15 seconds.
+It simulates about 200 million references a second in sweeps, half that at random, and 15 million if they
+all fault or are scattered over a large memory. A review looks at every job that's present, so a crowd of
+10,000 jobs with 10,000 references each takes some 15 seconds.
 
 ## What's proved, and what's tested
 Proved of the scheduler, for any estimates that it's given:

@@ -8,6 +8,7 @@ part kernel_rules
 import random
 import ./memory { Memory }
 import ./decisions { Move, Place, place_after, respects_stays }
+import ./numbering { Numbering }
 import ./pages { JobId, Reference, Ticks }
 import ./program { Cursor }
 import ./scheduler { Scheduler }
@@ -67,6 +68,8 @@ type Activity = expected | computing | faulted(Reference) | loading | finished
 
 type Task {
   cursor: Cursor,
+  // The memory and the working set know the job's pages only by their new numbers.
+  numbering: Numbering = Numbering(),
   working_set: WorkingSet,
   // Samples go by the job's own references. By the clock, a job that's waiting would seem to
   // shrink.
@@ -111,7 +114,6 @@ fn Kernel.new(workload: Workload) -> Kernel {
   claim result.is_sound() and result.moves.is_empty()
 
   Workload { settings, jobs } = workload
-  job_pages = jobs.map(job => program.address_space(job.steps))
   var tasks = List<Task>(), arrivals = List<Arrival>()
   for id, job in jobs {
     invariant every task in tasks {
@@ -125,7 +127,7 @@ fn Kernel.new(workload: Workload) -> Kernel {
     tasks.push(Task {
       // With a random stream of its own, a job's references don't depend on who else is running.
       cursor: Cursor(job.steps, random.stream(settings.seed, id)),
-      working_set: WorkingSet(job_pages[id], settings.window),
+      working_set: WorkingSet(settings.window),
       until_sample: settings.sample,
     })
 
@@ -135,7 +137,7 @@ fn Kernel.new(workload: Workload) -> Kernel {
   arrivals.sort_by(arrival => arrival.tick)
   Kernel {
     settings,
-    memory: Memory(settings.memory, job_pages),
+    memory: Memory(settings.memory, jobs.size),
     scheduler: Scheduler(settings.memory, settings.minimum_stay()),
     tasks,
     arrivals: Deque.of(arrivals),
@@ -251,7 +253,8 @@ fn Task.make_references(
   }
 
   var made = 0
-  while made < budget and @cursor.next() is some(reference) {
+  while made < budget and @cursor.next() is some(scripted) {
+    reference = Reference { ..scripted, page: @numbering.renumber(scripted.page) }
     made += 1
     @working_set.record(reference.page)
     if not memory.touch(job, reference) { return (made, reference) }

@@ -2,7 +2,7 @@
 //
 // The clock doesn't care whose page it takes, which is how jobs come to steal one another's memory.
 import ./page_table { PageTable }
-import ./pages { JobId, Page, PageCount, Positive, Reference }
+import ./pages { JobId, Page, Positive, Reference }
 
 type FrameId = Size
 
@@ -68,12 +68,11 @@ spec fn resident_pages(spaces: [AddressSpace]) -> Int {
   spaces.sum(space => space.page_table.resident_pages())
 }
 
-// `job_pages` has the size of each job's address space.
-pub fn Memory.new(size: Positive, job_pages: [PageCount]) -> Memory {
+pub fn Memory.new(size: Positive, jobs: Size) -> Memory {
   claim result.size == size
   claim every job: JobId { result.frames_held(job) == 0 }
 
-  Memory { size, spaces: job_pages.map(pages => AddressSpace { page_table: PageTable(pages) }) }
+  Memory { size, spaces: List.filled_by(jobs, _ => AddressSpace { page_table: PageTable() }) }
 }
 
 // Makes a reference, or returns false if that's a page fault.

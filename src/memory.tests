@@ -4,7 +4,7 @@ fn reading(page: Page) -> Reference { Reference { page, access: :read } }
 fn writing(page: Page) -> Reference { Reference { page, access: :write } }
 
 test "a page faults until it's loaded, and jobs don't share pages" {
-  var memory = Memory(4, [2, 2])
+  var memory = Memory(4, 2)
   expect not memory.touch(0, reading(1))
   _ = memory.load(0, reading(1))
   expect memory.touch(0, reading(1))
@@ -12,7 +12,7 @@ test "a page faults until it's loaded, and jobs don't share pages" {
 }
 
 test "the clock passes over a page that was used again, and steals from any job" {
-  var memory = Memory(3, [3, 2])
+  var memory = Memory(3, 2)
   for page in 0..3 { _ = memory.load(0, reading(u32(page))) }
   _ = memory.load(1, reading(0))  // This clears every used bit, and takes page 0.
   expect memory.touch(0, reading(1))
@@ -21,7 +21,7 @@ test "the clock passes over a page that was used again, and steals from any job"
 }
 
 test "only a page that was written to has to be written back" {
-  var memory = Memory(1, [3])
+  var memory = Memory(1, 1)
   expect not memory.load(0, writing(0))
   expect memory.load(0, reading(1))
   expect not memory.load(0, reading(0))
@@ -43,7 +43,7 @@ test "each frame is either free or holds exactly one resident page" (
   size: FewFrames,
   actions: List<Action>,
 ) {
-  var memory = Memory(size, [5, 5, 5])
+  var memory = Memory(size, 3)
   for action in actions {
     match action {
       :refer(job, references) => for (page, access) in references {

@@ -1,5 +1,5 @@
 // One job's page table: a byte of flags for each page, as an MMU would keep them.
-import ./pages { Access, Page, PageCount, Reference }
+import ./pages { Access, Page, Reference }
 
 // The entry of a page that isn't resident is 0.
 const present: u8 = 1
@@ -11,6 +11,7 @@ table flags_for(access: Access) -> u8 {
   :write => (used | dirty)
 }
 
+// The list grows as pages are loaded.
 pub type PageTable { entries: List<u8> }
 
 pub spec fn PageTable.resident_pages(self) -> Int { @entries.count(entry => entry != 0) }
@@ -19,10 +20,10 @@ pub spec fn PageTable.is_resident(self, page: Page) -> Bool {
   page < @entries.size and @entries[page] != 0
 }
 
-pub fn PageTable.new(pages: PageCount) -> PageTable {
+pub fn PageTable.new() -> PageTable {
   claim result.resident_pages() == 0
 
-  PageTable { entries: List.filled(pages, u8(0)) }
+  PageTable { entries: [] }
 }
 
 // Makes a reference, or returns false if that's a page fault.
@@ -31,7 +32,7 @@ pub fn PageTable.touch(edit self, reference: Reference) -> Bool {
   claim every page: Page { @is_resident(page) == (old self).is_resident(page) }
   claim result == @is_resident(reference.page)
 
-  entry = @entries[reference.page]
+  entry = @entries.get(reference.page) else return false
   if entry == 0 { return false }
   @entries[reference.page] = entry | flags_for(reference.access)
   true
@@ -45,6 +46,7 @@ pub fn PageTable.map_in(edit self, reference: Reference) {
     @is_resident(page) == (page == reference.page or (old self).is_resident(page))
   }
 
+  @entries.grow_to(Int(reference.page) + 1, 0)
   if @entries[reference.page] != 0 { panic("only a page that faulted is loaded") }
   @entries[reference.page] = present | flags_for(reference.access)
 }

@@ -1,6 +1,6 @@
 // A job's page references. They're kept as a few steps, and worked out only as the job runs.
 import random
-import ./pages { Access, Page, PageCount, Positive, Reference }
+import ./pages { Access, Page, Positive, Reference }
 
 pub data Span { first: Page, last: Page } where first <= last
 
@@ -11,16 +11,6 @@ pub type Step =
   | scatter(Access, Span, Positive)  // so many pages, each drawn at random
   | repeat(Positive)                 // the steps as far as the matching end, so many times
   | end
-
-// How large an address space these steps need.
-pub fn address_space(steps: [Step]) -> PageCount {
-  var pages: PageCount = 0
-  for step in steps {
-    if step is :sweep(_, span) | :scatter(_, span, _) { pages = max(pages, Int(span.last) + 1) }
-  }
-
-  pages
-}
 
 // What's left of a sweep or a scatter.
 type Burst { access: Access, span: Span, is_random: Bool, left: Int }

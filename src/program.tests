@@ -24,9 +24,7 @@ test "a scatter covers its span and no more, and its seed repeats it" {
   expect pages == pages_of(steps) and pages != pages_of(steps, seed: 2)
 }
 
-test "an address space reaches to the highest page" {
+test "a sweep reaches the highest page" {
   top = u32.max_value()
-  expect address_space([sweep(3, 9), :scatter(:read, Span { first: 0, last: 20 }, 1)]) == 21
-  expect address_space([sweep(top, top)]) == 1 << 32
   expect pages_of([sweep(top - 1, top)]) == [top - 1, top]
 }

@@ -9,7 +9,7 @@ import ./pages { Page, PageCount }
 pub type Window = Int where 1 <= it <= 8
 
 pub type WorkingSet {
-  histories: List<u8>,
+  histories: List<u8>,  // This reaches to the highest page that has been recorded.
   // The pages whose history isn't zero, so that a sample needn't scan the whole address space.
   recent: List<Page>,
   reference_bit: u8,
@@ -44,21 +44,21 @@ table bit_length(history: u8) -> Int {
   128..=255 => 8
 }
 
-pub fn WorkingSet.new(pages: PageCount, window: Window) -> WorkingSet {
+pub fn WorkingSet.new(window: Window) -> WorkingSet {
   claim result.window() == window
-  claim every left in result.samples_left() { left == 0 }
+  claim result.samples_left().is_empty()
 
-  WorkingSet {
-    histories: List.filled(pages, u8(0)),
-    recent: [],
-    reference_bit: u8(1) << (window - 1),
-  }
+  WorkingSet { histories: [], recent: [], reference_bit: u8(1) << (window - 1) }
 }
 
 pub fn WorkingSet.record(edit self, page: Page) {
   // A reference makes its page count for a whole window, and affects no other page.
-  claim @samples_left() == (old self).samples_left().with_item_at(page, @window())
+  claim every other: Size {
+    (@samples_left().get(other) else 0)
+      == if other == page { @window() } else { (old self).samples_left().get(other) else 0 }
+  }
 
+  @histories.grow_to(Int(page) + 1, 0)
   edit history = @histories[page]
   if history == 0 { @recent.push(page) }
   history |= @reference_bit

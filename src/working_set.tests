@@ -1,6 +1,6 @@
 test "a page counts once, until its window has passed" {
   window = each(1..=8)
-  var working_set = WorkingSet(4, window)
+  var working_set = WorkingSet(window)
   working_set.record(3)
   working_set.record(3)
   for _ in 0..window { expect working_set.sample() == 1 }
@@ -13,7 +13,7 @@ test "the estimate counts the different pages in the last intervals" (
   intervals: List<List<FewPages>>,
   window: Window,
 ) {
-  var working_set = WorkingSet(12, window)
+  var working_set = WorkingSet(window)
   for at, interval in intervals {
     for page in interval { working_set.record(page) }
     var used = Set<u32>()
