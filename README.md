@@ -104,23 +104,25 @@ Proved of the kernel, between the steps of any run (src/kernel_rules.stet):
 - A running job is queued once for the processor or the disk, or its page is being read. In each turn on
   the processor, a job makes a reference or finishes. The processor idles only while every running job
   waits for a busy disk. The order within the queues is only tested.
-- If a run gives an outcome, every job has finished.
+- If a run gives an outcome, every job has finished. That each made all its references is only tested.
 
 Proved of the memory and the histories:
 - Free frames and the page tables' resident pages always add up to the machine's memory exactly.
 - Each frame is either free, once, or holds one resident page of one job. No page has two frames.
-- A sample counts just the pages that were recorded in its last `window` intervals. That the kernel
-  records each reference, samples on time and passes the count to the scheduler is only tested.
+- The tables renumber a job's pages to save space. A page keeps its number, and no other page shares it.
+- A sample counts just the pages that were recorded in its last `window` intervals. That the kernel uses
+  the script's `window`, records each reference, samples on time and passes the count to the scheduler
+  is only tested.
 
-The proofs don't show that a run ends, or that it never panics. They rely on these checks, which are made
-as it runs: a page is loaded only if it's absent and evicted only if it's resident, a job that arrives is
-new to the scheduler, and a job that's chosen to leave is running.
+The proofs don't show that a run ends, that it never panics, or that control makes anything faster. They
+rely on these checks, which are made as it runs: a page is loaded only if it's absent and evicted only if
+it's resident, a job that arrives is new to the scheduler, and a job that's chosen to leave is running.
 
 Also only tested: when reviews happen, that an overload is relieved, who is parked and that no more are
-than it takes, that a fault brings its page in, which page is evicted, that both runs make the same
-references, the timing, the script reader and the report. On generated workloads, with and without a
-stream of arrivals, every time, count and decision has to match a plain tick-by-tick model
-(src/model.tests).
+than it takes, that the scheduler gets the script's importance, that a fault brings its page in, which
+page is evicted, that both runs make the same references, the timing, the script reader, the report, and
+how much real memory a run takes. On generated workloads, with and without a stream of arrivals, every
+time, count and decision has to match a plain tick-by-tick model (src/model.tests).
 
 Starvation is only tested too. On generated mixes, each long job has to get a turn within a fixed time
 while short jobs keep arriving. That holds only while the machine keeps up with them. If a backlog keeps
