@@ -9,7 +9,18 @@
   stream of short jobs would otherwise keep out.
 - **Should arrivals wait when there's a backlog?** They don't, so new jobs can thrash before their first
   samples, and a stream of them can outrun the machine. Then all waits grow, and a light job may be out
-  until the arrivals stop. Holding them back would mean that a new job no longer starts at once.
+  until the arrivals stop. Control can itself start such a backlog, since returns fill the memory that
+  the next arrival needs. With one job of 3,000 sweeps over 250 pages, and 300 jobs of 50 sweeps over 100
+  that arrive 12,000 ticks apart, mean completion is 29,372 without control and 3,029,274 with it.
+  Holding arrivals back would mean that a new job no longer starts at once.
+- **Should `sample` grow with the memory, as `stay` does?** It doesn't, so by default no estimate exceeds
+  1,600 pages, and nothing warns of that. Four jobs that sweep 5,000 pages in 10,000 frames thrash with
+  nobody parked, where `sample 1250` makes them 35 times faster. But a longer interval finds an overload
+  later: 2,000 jobs of 100 pages in 100,000 frames are 23 times slower with `sample 12500` than with 200.
+- **May a job that fits overtake one that doesn't?** No, so that small jobs can't keep a large one out.
+  But a job of 250 pages may wait millions of ticks to outrank one of 10 pages and importance 1,000, and
+  a job of 150 that's behind it waits as long, with 246 of 256 frames free. It could be let in whenever
+  its stay would end before the first job can return.
 - **What if a job outgrows the memory during its stay?** The stay wins. Other jobs are parked in its
   place, even more important ones, and if all are in their stays the machine pages until one ends.
 
@@ -36,4 +47,6 @@
 - A job's random references depend only on the seed and its position in the script.
 - A script is refused if it has no jobs, an empty job or repeat, or the same setting or job name twice.
   If `--set` names a setting twice, the last one counts.
-- Importance is a 32-bit number. Time is a 64-bit one, and a run that would outlast it is refused.
+- A `#` starts a comment even inside a word, so `job tile#1 importance 3` is just `job tile`.
+- Importance is a 32-bit number. Time is a 64-bit one, and a run is refused when it reaches the end of
+  that. Nothing checks a run's length beforehand, so a huge `repeat` just keeps going.

@@ -26,14 +26,15 @@ pages written out           91,463           303
 processor busy                2.4%         86.4%
 ```
 A job's time runs from its arrival to its finish. Control doesn't help everyone: the thumbnail used
-to have the processor to itself, while the others queued for the disk.
+to have the processor to itself, while the others queued for the disk. If jobs keep arriving at a busy
+machine, control can be far slower than none (see NOTES.md).
 
 `--moves` also lists each decision, and `--set` overrides one of the script's settings:
 ```
 tmp/sitout examples/terrain.jobs --moves --set memory=192 --set stay=50000
 ```
-With no file, it reads standard input. It exits with 1 if the script can't be run, and with 2 for a
-wrong option or a file that can't be read.
+With no file, it reads standard input. It exits with 1 if the script can't be run, with 2 for a wrong
+option or a file that can't be read, and with 3 if the report can't be written.
 
 ## Scripts
 ```

@@ -1,7 +1,7 @@
 // sitout [--moves] [--set NAME=VALUE]... [FILE]
 //
-// Exits with 1 if the script can't be run, and with 2 for a wrong option or a file that can't be
-// read.
+// Exits with 1 if the script can't be run, with 2 for a wrong option or a file that can't be read,
+// and with 3 if the report can't be written.
 import cli
 import io
 import system
