@@ -9,7 +9,7 @@ import random
 import ./memory { Memory }
 import ./decisions { Move, Place, place_after, respects_stays }
 import ./numbering { Numbering }
-import ./pages { JobId, Reference, Ticks }
+import ./pages { JobId, PageCount, Reference, Ticks }
 import ./program { Cursor }
 import ./scheduler { Scheduler }
 import ./working_set { WorkingSet }
@@ -22,6 +22,8 @@ pub data JobOutcome {
   finished_at: Ticks = 0,
   references: Int = 0,
   faults: Int = 0,
+  pages_used: Int = 0,              // the different pages that it referred to
+  largest_estimate: PageCount = 0,  // 0 if it had no sample
   times_parked: Int = 0,
   ticks_parked: Ticks = 0,
 }
@@ -217,7 +219,9 @@ fn Kernel.compute(edit self, next_event: Ticks?) -> Bool {
 
   if task.until_sample == 0 {
     task.until_sample = @settings.sample
-    @scheduler.set_estimate(job, task.working_set.sample())
+    estimate = task.working_set.sample()
+    task.outcome.largest_estimate = max(task.outcome.largest_estimate, estimate)
+    @scheduler.set_estimate(job, estimate)
     if @now - @reviewed_at >= @settings.review { @is_review_due = true }
   }
 
@@ -316,6 +320,9 @@ fn Kernel.occupy_disk(edit self, pages: Size) {
 fn Kernel.finish(edit self, job: JobId) {
   @enter(job, :finished)
   @tasks[job].outcome.finished_at = @now
+
+  // A page is loaded only on demand, and a job's last read ends before the job does.
+  @tasks[job].outcome.pages_used = @memory.pages_ever_loaded(job)
   _ = @memory.release(job)  // Nobody will read its dirty pages, so they aren't written back.
   @tasks[job].end_parking(@now)
   @scheduler.retire(job)

@@ -11,12 +11,28 @@ fn Outcome.finishes(self) -> List<Ticks> { @jobs.map(job => job.finished_at) }
 
 test "a reference takes a tick, and a fault adds a read from the disk" {
   expect uncontrolled("disk 10; job a; read 0-2 0-2").jobs
-    == [JobOutcome { finished_at: 36, references: 6, faults: 3 }]
+    == [JobOutcome { finished_at: 36, references: 6, faults: 3, pages_used: 3 }]
 }
 
 test "evicting a dirty page adds a write" {
   outcome = uncontrolled("memory 1; disk 10; job a; write 0; read 1 2")
   expect outcome.finishes() == [43] and outcome.write_backs == 1
+}
+
+test "a page is counted as used once, however often it's read back in" {
+  job = controlled("memory 2; job a; read 0 1 4294967295 0 64 1").jobs[0]
+  expect job.faults == 6 and job.pages_used == 4
+}
+
+test "only the random pages that were drawn count as used" {
+  expect controlled("job a; read 3 among 0-4294967295").jobs[0].pages_used == 3
+}
+
+test "the largest estimate may come from any sample, even at the last reference" {
+  settings = "sample 3; window 1"
+  expect controlled("{settings}; job a; read 0 1").jobs[0].largest_estimate == 0
+  expect controlled("{settings}; job a; read 0 1 2 0 0 0").jobs[0].largest_estimate == 3
+  expect controlled("{settings}; job a; read 0 0 0 0 1 2").jobs[0].largest_estimate == 3
 }
 
 test "faults queue for the disk, and one job computes while another waits" {
@@ -77,8 +93,15 @@ test "a job that's parked pays for its dirty pages, and takes up its fault when 
   ]
 
   expect outcome.write_backs == 1
-  expect outcome.jobs[1]
-    == JobOutcome { finished_at: 62, references: 3, faults: 3, times_parked: 1, ticks_parked: 9 }
+  expect outcome.jobs[1] == JobOutcome {
+    finished_at: 62,
+    references: 3,
+    faults: 3,
+    pages_used: 2,
+    largest_estimate: 2,
+    times_parked: 1,
+    ticks_parked: 9,
+  }
 }
 
 test "a large, unimportant job isn't starved by small, important ones" {

@@ -75,6 +75,11 @@ pub fn Memory.new(size: Positive, jobs: Size) -> Memory {
   Memory { size, spaces: List.filled_by(jobs, _ => AddressSpace { page_table: PageTable() }) }
 }
 
+// How many different pages of a job's have been loaded, including those that it has lost since.
+pub fn Memory.pages_ever_loaded(self, job: JobId) -> Int {
+  @spaces[job].page_table.pages_ever_loaded()
+}
+
 // Makes a reference, or returns false if that's a page fault.
 pub fn Memory.touch(edit self, job: JobId, reference: Reference) -> Bool {
   claim every anyone: JobId { @frames_held(anyone) == (old self).frames_held(anyone) }

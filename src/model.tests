@@ -97,6 +97,7 @@ fn Model.refer(edit self, id: Int) {
     lately =
       job.references[..job.outcome.references].last_items(@settings.sample * @settings.window)
     job.estimate = Set.of(lately.map(earlier => earlier.page)).size
+    if job.estimate > job.outcome.largest_estimate { job.outcome.largest_estimate = job.estimate }
     if @now >= @reviewed_at + @settings.review { @wants_review = true }
   }
 
@@ -129,6 +130,7 @@ fn Model.wake(edit self, id: Int) {
   @jobs[id].wants_page = false
   if @jobs[id].outcome.references == @jobs[id].references.size {
     @jobs[id].outcome.finished_at = @now
+    @jobs[id].outcome.pages_used = Set.of(@jobs[id].references.map(made => made.page)).size
     @move_to(id, :away)
     @free_frames(id)
     @wants_review = true

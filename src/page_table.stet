@@ -1,10 +1,14 @@
 // One job's page table: a byte of flags for each page, as an MMU would keep them.
 import ./pages { Access, Page, Reference }
 
-// The entry of a page that isn't resident is 0.
+// The entry of a page that has never been loaded is 0, and that of one that lost its frame is
+// `paged_out`.
 const present: u8 = 1
 const used: u8 = 2
 const dirty: u8 = 4
+const paged_out: u8 = 8
+
+fn is_present(entry: u8) -> Bool { (entry & present) != 0 }
 
 table flags_for(access: Access) -> u8 {
   :read  => used
@@ -14,10 +18,10 @@ table flags_for(access: Access) -> u8 {
 // The list grows as pages are loaded.
 pub type PageTable { entries: List<u8> }
 
-pub spec fn PageTable.resident_pages(self) -> Int { @entries.count(entry => entry != 0) }
+pub spec fn PageTable.resident_pages(self) -> Int { @entries.count(entry => is_present(entry)) }
 
 pub spec fn PageTable.is_resident(self, page: Page) -> Bool {
-  page < @entries.size and @entries[page] != 0
+  page < @entries.size and is_present(@entries[page])
 }
 
 pub fn PageTable.new() -> PageTable {
@@ -26,6 +30,9 @@ pub fn PageTable.new() -> PageTable {
   PageTable { entries: [] }
 }
 
+// How many different pages have been loaded, whether or not they're still resident.
+pub fn PageTable.pages_ever_loaded(self) -> Int { @entries.count(entry => entry != 0) }
+
 // Makes a reference, or returns false if that's a page fault.
 pub fn PageTable.touch(edit self, reference: Reference) -> Bool {
   claim @resident_pages() == (old self).resident_pages()
@@ -33,7 +40,7 @@ pub fn PageTable.touch(edit self, reference: Reference) -> Bool {
   claim result == @is_resident(reference.page)
 
   entry = @entries.get(reference.page) else return false
-  if entry == 0 { return false }
+  if not is_present(entry) { return false }
   @entries[reference.page] = entry | flags_for(reference.access)
   true
 }
@@ -47,7 +54,7 @@ pub fn PageTable.map_in(edit self, reference: Reference) {
   }
 
   @entries.grow_to(Int(reference.page) + 1, 0)
-  if @entries[reference.page] != 0 { panic("only a page that faulted is loaded") }
+  if is_present(@entries[reference.page]) { panic("only a page that faulted is loaded") }
   @entries[reference.page] = present | flags_for(reference.access)
 }
 
@@ -59,8 +66,8 @@ pub fn PageTable.map_out(edit self, page: Page) -> Bool {
   }
 
   entry = @entries[page]
-  if entry == 0 { panic("a page that has a frame is resident") }
-  @entries[page] = 0
+  if not is_present(entry) { panic("a page that has a frame is resident") }
+  @entries[page] = paged_out
   (entry & dirty) != 0
 }
 
@@ -71,6 +78,6 @@ pub fn PageTable.clear_used(edit self, page: Page) -> Bool {
 
   entry = @entries[page]
   if (entry & used) == 0 { return false }
-  @entries[page] = present | (entry & dirty)
+  @entries[page] = entry & ~used
   true
 }
