@@ -2,13 +2,16 @@
 import unicode { Align }
 import ./kernel { Outcome }
 import ./decisions { Action }
+import ./warning { Warning }
 import ./workload { Workload }
 
-// Compares two runs of a workload, which has at least one job.
+// Compares two runs of a workload, which has at least one job, and ends with any warning.
 pub fn comparison(workload: Workload, uncontrolled: Outcome, controlled: Outcome) -> Text {
-  job_table(workload, uncontrolled, controlled)
+  tables = job_table(workload, uncontrolled, controlled)
     + "\n"
     + totals_table(workload, uncontrolled, controlled)
+  found = warning.find(controlled.jobs, workload.settings) else return tables
+  tables + "\n" + warning_lines(workload, controlled, found)
 }
 
 fn job_table(workload: Workload, uncontrolled: Outcome, controlled: Outcome) -> Text {
@@ -64,6 +67,16 @@ fn Total.cell(self, workload: Workload, outcome: Outcome) -> Text {
       "{(100.0 * F64(busy) / F64(last_finish)).to_fixed(1)}%"
     }
   }
+}
+
+fn warning_lines(workload: Workload, controlled: Outcome, found: Warning) -> Text {
+  worst = controlled.jobs[found.worst]
+  "Warning: {found.count.with_commas()} of {workload.jobs.size.with_commas()} jobs "
+    + "thrashed with too low an estimate.\n"
+    + "Worst is {workload.jobs[found.worst].name}: pages used {worst.pages_used.with_commas()}, "
+    + "largest estimate {worst.largest_estimate.with_commas()}, "
+    + "faults {worst.faults.with_commas()}.\n"
+    + "Try a sample that makes sample x window about one pass over its pages.\n"
 }
 
 // Lists the scheduler's decisions in order.
