@@ -8,6 +8,7 @@ import ./kernel { Control, JobOutcome, Outcome }
 import ./decisions { Action, Move }
 import ./pages { Access, Reference }
 import ./program { Span, Step }
+import ./report
 import ./workload { Job, Settings, Workload }
 
 data ModelJob {
@@ -356,4 +357,51 @@ test "it matches on fixed streams, which often displace a job that has no sample
   }
 
   expect displaced > 60
+}
+
+// The lines that should follow the report's tables, from the model's own run with control.
+fn modeled_warning(workload: Workload, references: [List<Reference>]) -> List<Text> {
+  outcomes = modeled(workload, references, :on).jobs
+  counted = List.filled_by(outcomes.size, id => Int(id)).filter(id => {
+    JobOutcome { faults, pages_used, largest_estimate, .. } = outcomes[id]
+    (faults - pages_used) * workload.settings.disk > references[id].size
+      and largest_estimate < pages_used
+      and largest_estimate < workload.settings.memory
+  })
+
+  worst = counted.min_by(id => (-outcomes[id].faults, id)) else return []
+  JobOutcome { faults, pages_used, largest_estimate, .. } = outcomes[worst]
+
+  // The drawn workloads are too small for any of these numbers to have a comma.
+  [
+    "",
+    "Warning: {counted.size} of {outcomes.size} jobs thrashed with too low an estimate.",
+    "Worst is job{worst}: pages used {pages_used}, largest estimate {largest_estimate}, "
+      + "faults {faults}.",
+    "Try a sample that makes sample x window about one pass over its pages.",
+  ]
+}
+
+fn lines_after_tables(workload: Workload) -> List<Text> {
+  text = report.comparison(workload, kernel.run(workload, :off), kernel.run(workload, :on))
+  lines = text.lines()
+  last_row = lines.find_where(line => line.starts_with("processor busy")) else panic("no totals")
+  lines[last_row + 1..].map(line => "{line}")
+}
+
+test "the report's warning matches the model's" (seed: Int, is_sparse: Bool) {
+  (workload, references) = drawn_workload(seed, is_sparse)
+  expect lines_after_tables(workload) == modeled_warning(workload, references)
+}
+
+test "it matches on fixed workloads, of which many get a warning and many don't" {
+  var warned = 0
+  for seed in 0..200 {
+    (workload, references) = drawn_workload(seed)
+    lines = lines_after_tables(workload)
+    expect lines == modeled_warning(workload, references)
+    warned += Int(not lines.is_empty())
+  }
+
+  expect 20 < warned < 180
 }

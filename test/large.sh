@@ -28,3 +28,11 @@ expect_line '^page faults +2 +2$'
 
 seq 20000 | awk '{ print "job j" $1; print "read 4294967295" }' | "$PROGRAM" > out
 expect_line '^page faults +20,000 +20,000$'
+
+# Each of these jobs reads its two distant pages twice, and finishes before its first sample.
+seq 20000 | awk '{ print "job j" $1; print "read 0 4294967295 0 4294967295" }' | "$PROGRAM" > out
+expect_line '^Warning: 20,000 of 20,000 jobs thrashed with too low an estimate\.$'
+expect_line '^Worst is j1: pages used 2, largest estimate 0, faults 4\.$'
+
+sweeps 2 999999 2 | "$PROGRAM" --set memory=500000 > out
+expect_line '^Worst is j1: pages used 1,000,000, largest estimate 1,600, faults 2,000,000\.$'
