@@ -17,6 +17,12 @@ table flags_for(access: Access) -> u8 {
 
 // The list grows as pages are loaded.
 pub type PageTable { entries: List<u8> }
+  claim every entry in @entries { is_present(entry) or entry == 0 or entry == paged_out }
+  // Only a load adds to the pages that have been loaded, and an eviction takes none away.
+  claim every method except [map_in] {
+    @pages_ever_loaded() == (old self).pages_ever_loaded()
+      and every page: Page { @was_loaded(page) == (old self).was_loaded(page) }
+  }
 
 pub spec fn PageTable.resident_pages(self) -> Int { @entries.count(entry => is_present(entry)) }
 
@@ -24,8 +30,12 @@ pub spec fn PageTable.is_resident(self, page: Page) -> Bool {
   page < @entries.size and is_present(@entries[page])
 }
 
+spec fn PageTable.was_loaded(self, page: Page) -> Bool {
+  page < @entries.size and @entries[page] != 0
+}
+
 pub fn PageTable.new() -> PageTable {
-  claim result.resident_pages() == 0
+  claim result.resident_pages() == 0 and result.pages_ever_loaded() == 0
 
   PageTable { entries: [] }
 }
@@ -51,6 +61,13 @@ pub fn PageTable.map_in(edit self, reference: Reference) {
   claim not (old self).is_resident(reference.page)
   claim every page: Page {
     @is_resident(page) == (page == reference.page or (old self).is_resident(page))
+  }
+
+  // A page is counted the first time that it's loaded, and never again.
+  claim @pages_ever_loaded()
+    == (old self).pages_ever_loaded() + Int(not (old self).was_loaded(reference.page))
+  claim every page: Page {
+    @was_loaded(page) == (page == reference.page or (old self).was_loaded(page))
   }
 
   @entries.grow_to(Int(reference.page) + 1, 0)
