@@ -36,6 +36,30 @@ tmp/sitout examples/terrain.jobs --moves --set memory=192 --set stay=50000
 With no file, it reads standard input. It exits with 1 if the script can't be run, with 2 for a wrong
 option or a file that can't be read, and with 3 if the report can't be written.
 
+## The warning
+Control can't relieve thrashing that its estimates miss. If that seems to have happened, the report ends
+like this, and the exit code is still 0:
+```
+Warning: 4 of 4 jobs thrashed with too low an estimate.
+Worst is t0: pages used 5,000, largest estimate 1,600, faults 200,000.
+Try a sample that makes sample x window about one pass over its pages.
+```
+Those are four jobs that each sweep 5,000 pages 40 times in 10,000 frames. With `--set sample=625`, they're
+all done 17 times sooner.
+
+Each job is judged by the run with control alone, with the settings in force after `--set`. Its *pages
+used* are the different pages that it referred to, and for random references those actually drawn. Its
+*largest estimate* is the largest that any of its samples gave, or 0 if it had none. It's counted if both
+of these are true:
+- It *thrashed*: its faults minus its pages used, times `disk`, is more than its references. That is,
+  reading pages back in took longer than its computing. Faults after a return count too.
+- Its estimate was *too low*: its largest estimate is below its pages used, and also below `memory`.
+
+The worst is the counted job with the most faults, or of equals the earliest in the script.
+
+This is a hint by one simple rule, and it isn't always right. Another `sample` may not help, and the lack
+of a warning doesn't show that the estimates were good.
+
 ## Scripts
 ```
 memory 100                     # Settings come first.
@@ -115,6 +139,12 @@ Proved of the memory and the histories:
   the script's `window`, records each reference, samples on time and passes the count to the scheduler
   is only tested.
 
+Proved of the warning, for any figures that it's given:
+- There is one exactly when some job meets the rule above, and it has the right count and the right worst
+  job. That the figures are those of the run with control, and how they're printed, is only tested.
+- A page table counts each page that it has loaded once, however often the page is evicted and read back.
+  That this count is the job's pages used is only tested, as is its largest estimate.
+
 The proofs don't show that a run ends, that it never panics, or that control makes anything faster. They
 rely on these checks, which are made as it runs: a page is loaded only if it's absent and evicted only if
 it's resident, a job that arrives is new to the scheduler, and a job that's chosen to leave is running.
@@ -123,7 +153,8 @@ Also only tested: when reviews happen, that an overload is relieved, who is park
 than it takes, that the scheduler gets the script's importance, that a fault brings its page in, which
 page is evicted, that both runs make the same references, the timing, the script reader, the report, and
 how much real memory a run takes. On generated workloads, with and without a stream of arrivals, every
-time, count and decision has to match a plain tick-by-tick model (src/model.tests).
+time, count and decision has to match a plain tick-by-tick model (src/model.tests). On those without a
+stream, so does the warning's text.
 
 Starvation is only tested too. On generated mixes, each long job has to get a turn within a fixed time
 while short jobs keep arriving. That holds only while the machine keeps up with them. If a backlog keeps
