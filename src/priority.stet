@@ -63,6 +63,8 @@ pub fn choose_to_park(candidates: [Standing], needed: Int) -> List<Standing> {
   var lightest = List<Standing>(), surplus = -needed
   while surplus < 0 and by_weight.pop(leaves_before) is some(job) {
     invariant is_permutation(lightest + by_weight.items(), candidates)
+
+    // `surplus` is how many more pages these jobs free than are needed.
     invariant surplus == lightest.sum(light => light.estimate) - needed
 
     surplus += job.estimate
