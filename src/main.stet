@@ -15,7 +15,7 @@ import ./workload { Settings }
 data Options {
   file: cli.File?,  // the script, or else standard input
   moves: Bool,      // also list when each job was parked and brought back
-  set: List<Text>,  // override a setting: memory, disk, slice, sample, window, review, stay or seed
+  set: List<Text>,  // override memory, disk, slice, sample, window, review, stay, seed or size
 }
 
 Options is cli.Cli { file as "FILE", set as "--set NAME=VALUE" }

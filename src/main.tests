@@ -301,3 +301,13 @@ test "the warning judges the run with control, and comes last with --moves too" 
     expect run_command("--moves", input: jobs) == CommandResult { stdout: expected }
   })
 }
+
+test "a size that's out of range is refused" with scenarios {
+  jobs = "job a size 4294967295\n  read 0\njob b size 4294967296\n  read 0\n"
+  with_tool(() => {
+    expect run_command("", input: jobs)
+      == refusal(1, "line 3: expected 0 to 4294967295, but found '4294967296'")
+    expect run_command("pair --set size=-1")
+      == refusal(2, "--set: expected 0 to 4294967295, but found '-1'")
+  })
+}

@@ -4,7 +4,7 @@ must only panic explicitly
 import ./pages { Access, Page, Positive, Ticks }
 import ./program { Span, Step }
 import ./working_set { Window }
-import ./workload { Importance, Job, Settings, Workload }
+import ./workload { Importance, Job, JobSize, Settings, Workload }
 
 pub data Problem { message: Text }
 pub data ScriptError { line: Int, message: Text }
@@ -32,6 +32,7 @@ pub fn apply_setting(edit settings: Settings, name: Str, value: Str) fails Probl
     "review" => settings.review = positive(value)
     "stay" => settings.stay = positive(value)
     "seed" => settings.seed = number(value)
+    "size" => settings.size = job_size(value)
     else => fail Problem { message: "there's no setting called '{name}'" }
   }
 }
@@ -87,7 +88,8 @@ fn Parser.open_job(edit self, line: Int, words: [Str]) {
       ["arrives", value] => {
         job.arrives = Ticks.of(number(value)) else fail expected("0 or more", value)
       }
-      else => fail expected("'importance N' or 'arrives TICK'", pair.join(" "))
+      ["size", value] => job.own_size = job_size(value)
+      else => fail expected("'size N', 'importance N' or 'arrives TICK'", pair.join(" "))
     }
 
     if given.has(pair[0]) { fail Problem { message: "'{pair[0]}' is already set" } }
@@ -146,6 +148,10 @@ fn page(digits: Str) -> Page? { u32.of(try digits.to_u64()) }
 
 fn positive(word: Str) -> Positive {
   Positive.of(number(word)) else fail expected("1 or more", word)
+}
+
+fn job_size(word: Str) -> JobSize {
+  JobSize.of(number(word)) else fail expected("0 to 4294967295", word)
 }
 
 fn number(word: Str) -> Int {

@@ -37,6 +37,23 @@ test "each setting goes to its own field" {
     == Settings { memory: 1, disk: 2, slice: 3, sample: 4, window: 5, review: 6, stay: 7, seed: -8 }
 }
 
+fn sizes(script: Str) -> List<JobSize> {
+  Workload { settings, jobs } = parse(script)
+  jobs.map(job => job.size(settings))
+}
+
+test "a job's own size wins over the setting, even if it's 0" {
+  jobs = "job a\nread 0\njob b size 0\nread 0\njob c size 4294967295\nread 0"
+  expect sizes(jobs) == [0, 0, 4294967295]
+  expect sizes("size 7\n{jobs}") == [7, 0, 4294967295]
+}
+
+test "a size may come anywhere in a job's heading" {
+  expected = parse("job a importance 2 arrives 3 size 4\nread 0")
+  expect parse("job a size 4 importance 2 arrives 3\nread 0") == expected
+  expect parse("job a arrives 3 size 4 importance 2\nread 0") == expected
+}
+
 test "a script that was saved on Windows reads the same" {
   expect parse("\u{feff}" + sample_script.replace("\n", "\r\n")) == parse(sample_script)
 }
@@ -62,8 +79,18 @@ test "a mistake in a job's heading is reported with its line" {
   expect complaint("job a importance 0") == "1: expected 1 to 4294967295, but found '0'"
   expect complaint("job a arrives -1") == "1: expected 0 or more, but found '-1'"
   expect complaint("job a arrives 1 arrives 2") == "1: 'arrives' is already set"
-  expect complaint("job a b") == "1: expected 'importance N' or 'arrives TICK', but found 'b'"
+  expect complaint("job a b")
+    == "1: expected 'size N', 'importance N' or 'arrives TICK', but found 'b'"
   expect complaint("job a\njob b\nread 0") == "1: this job makes no references"
+}
+
+test "a bad or repeated size is reported with its line" {
+  size = each("size", "job a size")
+  bad = each("-1", "4294967296")
+  expect complaint("{size} {bad}") == "1: expected 0 to 4294967295, but found '{bad}'"
+  expect complaint("{size} big") == "1: expected a 64-bit whole number, but found 'big'"
+  expect complaint("size 0\nsize 0") == "2: 'size' is already set"
+  expect complaint("job a size 0 size 0") == "1: 'size' is already set"
 }
 
 test "a mistake in a step is reported with its line" {

@@ -14,6 +14,7 @@ pub data Settings {
   review: Positive = 2000,  // the fewest ticks between the reviews that samples prompt
   stay: Positive? = none,   // ticks for which a job that has returned keeps its place
   seed: Int = 1,            // for random references
+  size: JobSize = 0,        // for the jobs that give none of their own
 }
 
 // A job pages itself back in after each return, so a stay is wasted unless it's much longer than
@@ -35,4 +36,16 @@ expect Settings { stay: 5 }.minimum_stay() == 5
 // 32 bits let the scheduler multiply an importance, a time and a size exactly in an i128.
 pub type Importance = Int where 1 <= it < 1 << 32
 
-pub data Job { name: Text, importance: Importance = 1, arrives: Ticks = 0, steps: List<Step> = [] }
+// The pages that an operator says a job needs. 0 means that it has no size.
+pub type JobSize = Int where 0 <= it < 1 << 32
+
+pub data Job {
+  name: Text,
+  importance: Importance = 1,
+  arrives: Ticks = 0,
+  own_size: JobSize? = none,
+  steps: List<Step> = [],
+}
+
+// A job's own size wins over the setting, even if it's 0.
+pub fn Job.size(self, settings: Settings) -> JobSize { @own_size else settings.size }
