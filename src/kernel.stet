@@ -12,8 +12,9 @@ import ./numbering { Numbering }
 import ./pages { JobId, PageCount, Reference, Ticks }
 import ./program { Cursor }
 import ./scheduler { Scheduler }
+import ./sizes
 import ./working_set { WorkingSet }
-import ./workload { Importance, Settings, Workload }
+import ./workload { Importance, JobSize, Settings, Workload }
 
 // Whether the medium-term scheduler gets to park jobs.
 pub type Control = off | on
@@ -23,7 +24,8 @@ pub data JobOutcome {
   references: Int = 0,
   faults: Int = 0,
   pages_used: Int = 0,              // the different pages that it referred to
-  largest_estimate: PageCount = 0,  // 0 if it had no sample
+  measured: PageCount = 0,          // the largest count that a sample gave, or 0 if it had none
+  largest_estimate: PageCount = 0,  // that, or its size if that's larger and never lapsed
   times_parked: Int = 0,
   ticks_parked: Ticks = 0,
 }
@@ -54,7 +56,7 @@ pub fn run(workload: Workload, control: Control) -> Outcome fails ClockOverflow 
     invariant kernel.is_sound()
     invariant if control is :off { kernel.moves.is_empty() }
 
-    kernel.admit_arrivals()
+    kernel.admit_arrivals(control)
     kernel.finish_load()
     if control is :on and kernel.is_review_due { kernel.review() }
     kernel.start_load()
@@ -76,6 +78,7 @@ type Task {
   // Samples go by the job's own references. By the clock, a job that's waiting would seem to
   // shrink.
   until_sample: Int,
+  size: JobSize = 0,  // This stays 0 in the run without control.
   // A parked job keeps its activity, but is in no queue.
   parked_since: Ticks? = none,
   activity: Activity = :expected,
@@ -83,7 +86,7 @@ type Task {
   outcome: JobOutcome = JobOutcome {},
 }
 
-type Arrival { tick: Ticks, job: JobId, importance: Importance }
+type Arrival { tick: Ticks, job: JobId, importance: Importance, size: JobSize }
 type Load { done_at: Ticks, job: JobId }
 
 type Kernel {
@@ -133,7 +136,8 @@ fn Kernel.new(workload: Workload) -> Kernel {
       until_sample: settings.sample,
     })
 
-    arrivals.push(Arrival { tick: job.arrives, job: id, importance: job.importance })
+    size = job.size(settings)
+    arrivals.push(Arrival { tick: job.arrives, job: id, importance: job.importance, size })
   }
 
   arrivals.sort_by(arrival => arrival.tick)
@@ -180,7 +184,7 @@ fn Kernel.idle_until(edit self, tick: Ticks) {
   @now = tick
 }
 
-fn Kernel.admit_arrivals(edit self) {
+fn Kernel.admit_arrivals(edit self, control: Control) {
   proved require @is_sound()
   claim @is_sound() and @no_arrival_is_due()
 
@@ -188,7 +192,9 @@ fn Kernel.admit_arrivals(edit self) {
     invariant @is_sound()
 
     @arrivals.pop_front()
-    @scheduler.admit(arrival.job, arrival.importance, @now)
+    edit task = @tasks[arrival.job]
+    if control is :on { task.size = arrival.size }
+    @scheduler.admit(arrival.job, arrival.importance, task.size, @now)
     @enter(arrival.job, :computing)
   }
 }
@@ -219,9 +225,9 @@ fn Kernel.compute(edit self, next_event: Ticks?) -> Bool {
 
   if task.until_sample == 0 {
     task.until_sample = @settings.sample
-    estimate = task.working_set.sample()
-    task.outcome.largest_estimate = max(task.outcome.largest_estimate, estimate)
-    @scheduler.set_estimate(job, estimate)
+    counted = task.working_set.sample()
+    task.outcome.measured = max(task.outcome.measured, counted)
+    @scheduler.set_estimate(job, task.estimate(counted, @settings))
     if @now - @reviewed_at >= @settings.review { @is_review_due = true }
   }
 
@@ -237,6 +243,10 @@ fn Kernel.compute(edit self, next_event: Ticks?) -> Bool {
   }
 
   true
+}
+
+fn Task.estimate(self, counted: PageCount, settings: Settings) -> PageCount {
+  sizes.estimate(@size, counted, @outcome.references, settings)
 }
 
 // The hot loop. Returns how many references were made, and the last one if it faulted.
@@ -319,12 +329,14 @@ fn Kernel.occupy_disk(edit self, pages: Size) {
 
 fn Kernel.finish(edit self, job: JobId) {
   @enter(job, :finished)
-  @tasks[job].outcome.finished_at = @now
+  edit task = @tasks[job]
+  task.outcome.finished_at = @now
+  task.outcome.largest_estimate = task.estimate(task.outcome.measured, @settings)
 
   // A page is loaded only on demand, and a job's last read ends before the job does.
-  @tasks[job].outcome.pages_used = @memory.pages_ever_loaded(job)
+  task.outcome.pages_used = @memory.pages_ever_loaded(job)
   _ = @memory.release(job)  // Nobody will read its dirty pages, so they aren't written back.
-  @tasks[job].end_parking(@now)
+  task.end_parking(@now)
   @scheduler.retire(job)
   @is_review_due = true
 }

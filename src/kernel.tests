@@ -35,6 +35,15 @@ test "the largest estimate may come from any sample, even at the last reference"
   expect controlled("{settings}; job a; read 0 0 0 0 1 2").jobs[0].largest_estimate == 3
 }
 
+test "a size counts as the largest estimate only if it never lapsed" {
+  script = "sample 2; window 2; job a size"
+  expect controlled("{script} 4; read 0 0 0").jobs[0].largest_estimate == 4
+  expect controlled("{script} 4; read 0 0 0 0").jobs[0].largest_estimate == 1
+  expect controlled("{script} 5; read 0 0 0 0").jobs[0].largest_estimate == 5
+  expect controlled("{script} 5; read 0 0 0 0").jobs[0].measured == 1
+  expect controlled("{script} 1; read 0 1 2").jobs[0].largest_estimate == 2
+}
+
 test "faults queue for the disk, and one job computes while another waits" {
   expect uncontrolled("disk 10; job a; read 0 0 0 0; job b; read 0").finishes() == [14, 21]
 }
@@ -98,6 +107,7 @@ test "a job that's parked pays for its dirty pages, and takes up its fault when 
     references: 3,
     faults: 3,
     pages_used: 2,
+    measured: 2,
     largest_estimate: 2,
     times_parked: 1,
     ticks_parked: 9,

@@ -14,6 +14,8 @@ import ./workload { Job, Settings, Workload }
 data ModelJob {
   references: List<Reference>,
   importance: Int,
+  size: Int,
+  has_lapsed: Bool = false,
   place: Place = :away,
   since: Int = 0,
   keeps_place_until: Int = 0,
@@ -50,7 +52,8 @@ fn modeled(workload: Workload, references: [List<Reference>], control: Control) 
     settings,
     stay: settings.stay else (8 * settings.memory * settings.disk),
     jobs: List.filled_by(jobs.size, id => {
-      ModelJob { references: references[id], importance: jobs[id].importance }
+      size = if control is :on { jobs[id].own_size else settings.size } else { 0 }
+      ModelJob { references: references[id], importance: jobs[id].importance, size, estimate: size }
     }),
     frames: List.filled(settings.memory, none),
     free: List.filled_by(settings.memory, at => settings.memory - 1 - at),
@@ -97,8 +100,13 @@ fn Model.refer(edit self, id: Int) {
   if job.outcome.references % @settings.sample == 0 {
     lately =
       job.references[..job.outcome.references].last_items(@settings.sample * @settings.window)
-    job.estimate = Set.of(lately.map(earlier => earlier.page)).size
-    if job.estimate > job.outcome.largest_estimate { job.outcome.largest_estimate = job.estimate }
+    counted = Set.of(lately.map(earlier => earlier.page)).size
+    if counted > job.outcome.measured { job.outcome.measured = counted }
+    if job.outcome.references / @settings.sample == @settings.window {
+      job.has_lapsed = job.size <= @settings.sample * @settings.window
+    }
+
+    job.estimate = if job.has_lapsed { counted } else { max(job.size, counted) }
     if @now >= @reviewed_at + @settings.review { @wants_review = true }
   }
 
@@ -132,6 +140,12 @@ fn Model.wake(edit self, id: Int) {
   if @jobs[id].outcome.references == @jobs[id].references.size {
     @jobs[id].outcome.finished_at = @now
     @jobs[id].outcome.pages_used = Set.of(@jobs[id].references.map(made => made.page)).size
+    edit job = @jobs[id]
+    job.outcome.largest_estimate = job.outcome.measured
+    if job.size > job.outcome.measured and not job.has_lapsed {
+      job.outcome.largest_estimate = job.size
+    }
+
     @move_to(id, :away)
     @free_frames(id)
     @wants_review = true
@@ -359,6 +373,28 @@ test "it matches on fixed streams, which often displace a job that has no sample
   expect displaced > 60
 }
 
+// Gives most jobs a size, which may be too low, too high, or more than the memory.
+fn drawn_with_sizes(seed: Int, is_stream: Bool = false) -> (Workload, List<List<Reference>>) {
+  var (workload, references) = if is_stream { drawn_stream(seed) } else { drawn_workload(seed) }
+  var rng = random.stream(seed, workload.jobs.size)
+  most = workload.settings.memory + 2
+  if rng.chance(0.5) { workload.settings.size = rng.between(1, most) }
+  for edit job in workload.jobs {
+    if rng.chance(0.7) { job.own_size = rng.between(0, most) }
+  }
+
+  (workload, references)
+}
+
+test "it matches when jobs have sizes" (seed: Int, is_stream: Bool) {
+  (workload, references) = drawn_with_sizes(seed, is_stream)
+  expect kernel.run(workload, :on) == modeled(workload, references, :on)
+}
+
+test "sizes never change the run without control" (seed: Int) {
+  expect kernel.run(drawn_with_sizes(seed).0, :off) == kernel.run(drawn_workload(seed).0, :off)
+}
+
 // The lines that should follow the report's tables, from the model's own run with control.
 fn modeled_warning(workload: Workload, references: [List<Reference>]) -> List<Text> {
   outcomes = modeled(workload, references, :on).jobs
@@ -404,4 +440,9 @@ test "it matches on fixed workloads, of which many get a warning and many don't"
   }
 
   expect 20 < warned < 180
+}
+
+test "the warning matches when jobs have sizes" (seed: Int) {
+  (workload, references) = drawn_with_sizes(seed)
+  expect lines_after_tables(workload) == modeled_warning(workload, references)
 }

@@ -10,11 +10,11 @@ pub data Standing {
   job: JobId,
   importance: Importance,
   since: Ticks,
-  estimate: PageCount = 0,  // This is 0 until the job's first sample.
+  estimate: PageCount = 0,  // With no size, this is 0 until the job's first sample.
   has_returned: Bool = false,
 }
 
-// A job with no sample yet is weighed as the smallest that it could be. At 0 pages nobody would
+// A job with no estimate yet is weighed as the smallest that it could be. At 0 pages nobody would
 // ever outrank it, and a stream of short jobs could keep out one that has to run alone.
 fn weighed_pages(standing: Standing) -> PageCount { max(standing.estimate, 1) }
 

@@ -2,7 +2,7 @@
 import ./decisions { Action, Move, Place, place_after, respects_stays }
 import ./pages { JobId, PageCount, Positive, Ticks }
 import ./priority { Standing }
-import ./workload { Importance }
+import ./workload { Importance, JobSize }
 
 pub type Scheduler {
   pub readonly memory: Positive,
@@ -25,13 +25,14 @@ pub fn Scheduler.new(memory: Positive, stay: Positive) -> Scheduler {
 }
 
 // A new job starts at once, since only running it can show how large it is.
-pub fn Scheduler.admit(edit self, job: JobId, importance: Importance, now: Ticks) {
+pub fn Scheduler.admit(edit self, job: JobId, importance: Importance, size: JobSize, now: Ticks) {
   require not @running.has(job) and not @parked.has(job)
   claim @running.get(job)
-    == Standing { job, importance, since: now, estimate: 0, has_returned: false }
+    == Standing { job, importance, since: now, estimate: size, has_returned: false }
   claim leaves_others_alone(old self, self, job)
 
-  @running[job] = Standing { job, importance, since: now }
+  @running[job] = Standing { job, importance, since: now, estimate: size }
+  @demand += size
 }
 
 pub fn Scheduler.set_estimate(edit self, job: JobId, estimate: PageCount) {

@@ -2,7 +2,7 @@
 fn scheduler_with(jobs: [(PageCount, Importance)]) -> Scheduler {
   var scheduler = Scheduler(100, 50)
   for job, (estimate, importance) in jobs {
-    scheduler.admit(job, importance, 0)
+    scheduler.admit(job, importance, size: 0, now: 0)
     scheduler.set_estimate(job, estimate)
   }
 
@@ -33,7 +33,7 @@ test "a job that's larger than the memory runs alone" {
   var scheduler = scheduler_with([(300, 1), (200, 1)])
   expect scheduler.decisions(1) == "shed 0"
   scheduler.retire(1)
-  scheduler.admit(2, 1, 2)
+  scheduler.admit(2, 1, size: 0, now: 2)
   expect scheduler.decisions(2) == ""
   scheduler.retire(2)
   expect scheduler.decisions(3) == "bring_back 0"
@@ -129,7 +129,7 @@ test "every long job gets its turns, whatever short jobs keep arriving" (
 
   var scheduler = Scheduler(10, stay), last_ran = List.filled(long.size, 0)
   for job, (estimate, importance) in long {
-    scheduler.admit(job, importance, 0)
+    scheduler.admit(job, importance, size: 0, now: 0)
     scheduler.set_estimate(job, estimate)
   }
 
@@ -137,7 +137,7 @@ test "every long job gets its turns, whatever short jobs keep arriving" (
     // A short job arrives at every tick, and lasts for two.
     newcomer = long.size + now
     (estimate, importance) = short[now % short.size]
-    scheduler.admit(newcomer, importance, now)
+    scheduler.admit(newcomer, importance, size: 0, now)
     scheduler.set_estimate(newcomer, estimate)
     if now >= 2 { scheduler.retire(newcomer - 2) }
 
