@@ -86,7 +86,7 @@ spec fn Kernel.remembers_stays(self) -> Bool {
     if move.action is :bring_back and @now < move.tick + @scheduler.stay {
       @has_finished(move.job)
         or (@scheduler.running.get(move.job) is some(standing)
-          and standing.has_returned
+          and standing.last_move == :bring_back
           and standing.since == move.tick)
     }
   }
@@ -98,7 +98,7 @@ spec fn Kernel.has_finished(self, job: JobId) -> Bool {
 
 // If the last running job finishes while another is parked, a review follows.
 spec fn Kernel.will_fill_empty_machine(self) -> Bool {
-  @scheduler.parked.is_empty() or not @scheduler.running.is_empty() or @is_review_due
+  @scheduler.waiting.is_empty() or not @scheduler.running.is_empty() or @is_review_due
 }
 
 // These three say that there's nothing more of one kind to do at this tick.

@@ -2,16 +2,17 @@
 //
 // A job's weight is its importance for each page that it needs, and a parked job's urgency is its
 // weight times its time out. These fractions are compared exactly, by cross-multiplying.
+import ./decisions { Action }
 import ./pages { JobId, PageCount, Ticks }
 import ./workload { Importance }
 
-// A job as the scheduler sees it. `since` is when it last arrived, was parked or returned.
+// A job as the scheduler sees it. `since` is the tick of its last move, or else of its arrival.
 pub data Standing {
   job: JobId,
   importance: Importance,
   since: Ticks,
   estimate: PageCount = 0,  // With no size, this is 0 until the job's first sample.
-  has_returned: Bool = false,
+  last_move: Action? = none,
 }
 
 // A job with no estimate yet is weighed as the smallest that it could be. At 0 pages nobody would

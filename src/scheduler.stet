@@ -8,27 +8,27 @@ pub type Scheduler {
   pub readonly memory: Positive,
   pub readonly stay: Positive,
   pub readonly running: Map<JobId, Standing> = Map(),
-  pub readonly parked: Map<JobId, Standing> = Map(),
+  pub readonly waiting: Map<JobId, Standing> = Map(),
   demand: Int = 0,
 }
   claim @demand == @running.values().sum(standing => standing.estimate)
   claim every job, standing in @running { standing.job == job }
   // No job is both running and parked.
-  claim every job, standing in @parked { standing.job == job and not @running.has(job) }
+  claim every job, standing in @waiting { standing.job == job and not @running.has(job) }
   claim every method { @memory == old @memory and @stay == old @stay }
 
 pub fn Scheduler.new(memory: Positive, stay: Positive) -> Scheduler {
   claim result.memory == memory and result.stay == stay
-  claim result.running.is_empty() and result.parked.is_empty()
+  claim result.running.is_empty() and result.waiting.is_empty()
 
   Scheduler { memory, stay }
 }
 
 // A new job starts at once, since only running it can show how large it is.
 pub fn Scheduler.admit(edit self, job: JobId, importance: Importance, size: JobSize, now: Ticks) {
-  require not @running.has(job) and not @parked.has(job)
+  require not @running.has(job) and not @waiting.has(job)
   claim @running.get(job)
-    == Standing { job, importance, since: now, estimate: size, has_returned: false }
+    == Standing { job, importance, since: now, estimate: size, last_move: none }
   claim leaves_others_alone(old self, self, job)
 
   @running[job] = Standing { job, importance, since: now, estimate: size }
@@ -50,13 +50,13 @@ pub fn Scheduler.set_estimate(edit self, job: JobId, estimate: PageCount) {
 
 // Forgets a job that has finished. It may have been parked while its last page was being read.
 pub fn Scheduler.retire(edit self, job: JobId) {
-  claim not @running.has(job) and not @parked.has(job)
+  claim not @running.has(job) and not @waiting.has(job)
   claim leaves_others_alone(old self, self, job)
 
   if @running.swap_remove(job) is some(standing) {
     @demand -= standing.estimate
   } else {
-    @parked.swap_remove(job)
+    @waiting.swap_remove(job)
   }
 }
 
@@ -76,10 +76,10 @@ pub fn Scheduler.review(edit self, now: Ticks) -> List<Move> {
   claim keeps_jobs(old self, self)
 
   // The machine isn't left empty while a job is parked.
-  claim @parked.is_empty() or not @running.is_empty()
+  claim @waiting.is_empty() or not @running.is_empty()
 
   // A review stops only at a job that can't return, even if all that may make way for it did.
-  claim @parked.is_empty() or any _, waiter in @parked { @is_kept_out(waiter, now) }
+  claim @waiting.is_empty() or any _, waiter in @waiting { @is_kept_out(waiter, now) }
 
   // The moves say just what happened, so a kernel that carries them out agrees with the scheduler.
   claim every job: JobId {
@@ -137,7 +137,7 @@ fn Scheduler.shed_load(edit self, now: Ticks, edit moves: List<Move>) {
 fn Scheduler.make_room_for(edit self, waiter: Standing, now: Ticks, edit moves: List<Move>) {
   claim only_parks_fairly(old self, self, old moves, moves, now)
   claim records_moves(old self, self, old moves, moves, now)
-  claim @has_room_for(waiter) or (@is_kept_out(waiter, now) and identical(@parked, old @parked))
+  claim @has_room_for(waiter) or (@is_kept_out(waiter, now) and identical(@waiting, old @waiting))
 
   candidates = @running.values().filter(standing => {
     @may_park(standing, now) and priority.outranks(waiter, standing, now, @stay)
@@ -158,7 +158,7 @@ fn Scheduler.make_room_for(edit self, waiter: Standing, now: Ticks, edit moves: 
 }
 
 fn Scheduler.may_park(self, standing: Standing, now: Ticks) -> Bool {
-  not standing.has_returned or now - standing.since >= @stay
+  standing.last_move != :bring_back or now - standing.since >= @stay
 }
 
 fn Scheduler.has_room_for(self, waiter: Standing) -> Bool {
@@ -167,26 +167,30 @@ fn Scheduler.has_room_for(self, waiter: Standing) -> Bool {
 
 // The parked job that's next in line.
 fn Scheduler.most_urgent(self, now: Ticks) -> Standing? {
-  claim if result is some(waiter) { @parked.get(waiter.job) == waiter } else { @parked.is_empty() }
+  claim if result is some(waiter) {
+    @waiting.get(waiter.job) == waiter
+  } else {
+    @waiting.is_empty()
+  }
 
-  first = try priority.find_first(@parked.size, (a, b) => {
-    priority.returns_before(@parked.value_at(a), @parked.value_at(b), now)
+  first = try priority.find_first(@waiting.size, (a, b) => {
+    priority.returns_before(@waiting.value_at(a), @waiting.value_at(b), now)
   })
 
-  @parked.value_at(first)
+  @waiting.value_at(first)
 }
 
 fn Scheduler.park(edit self, job: JobId, action: Action, now: Ticks, edit moves: List<Move>) {
   standing = @running.swap_remove(job) else panic("only a running job is parked")
   @demand -= standing.estimate
-  @parked[job] = Standing { ..standing, since: now }
+  @waiting[job] = Standing { ..standing, since: now, last_move: action }
   moves.push(Move { tick: now, job, action, estimate: standing.estimate, demand: @demand })
 }
 
 fn Scheduler.bring_back(edit self, job: JobId, now: Ticks, edit moves: List<Move>) {
   Standing { importance, estimate, .. } =
-    @parked.swap_remove(job) else panic("only a parked job returns")
-  @running[job] = Standing { job, importance, estimate, since: now, has_returned: true }
+    @waiting.swap_remove(job) else panic("only a parked job returns")
+  @running[job] = Standing { job, importance, estimate, since: now, last_move: :bring_back }
   @demand += estimate
   moves.push(Move { tick: now, job, action: :bring_back, estimate, demand: @demand })
 }
@@ -194,7 +198,7 @@ fn Scheduler.bring_back(edit self, job: JobId, now: Ticks, edit moves: List<Move
 // The terms of the claims above, which call none of the code that they judge.
 
 pub spec fn Scheduler.place(self, job: JobId) -> Place {
-  if @running.has(job) { :running } else if @parked.has(job) { :parked } else { :absent }
+  if @running.has(job) { :running } else if @waiting.has(job) { :parked } else { :absent }
 }
 
 spec fn Scheduler.fits_or_is_alone(self) -> Bool {
@@ -202,7 +206,7 @@ spec fn Scheduler.fits_or_is_alone(self) -> Bool {
 }
 
 spec fn Scheduler.standing(self, job: JobId) -> Standing? {
-  @running.get(job) else @parked.get(job)
+  @running.get(job) else @waiting.get(job)
 }
 
 spec fn keeps_jobs(before: Scheduler, after: Scheduler) -> Bool {
@@ -217,13 +221,15 @@ spec fn leaves_others_alone(before: Scheduler, after: Scheduler, job: JobId) -> 
   every other: JobId {
     if other != job {
       after.running.get(other) == before.running.get(other)
-        and after.parked.get(other) == before.parked.get(other)
+        and after.waiting.get(other) == before.waiting.get(other)
     }
   }
 }
 
 spec fn Scheduler.is_staying(self, job: JobId, now: Ticks) -> Bool {
-  @running.get(job) is some(standing) and standing.has_returned and now < standing.since + @stay
+  @running.get(job) is some(standing)
+    and standing.last_move == :bring_back
+    and now < standing.since + @stay
 }
 
 // The waiter doesn't fit beside the jobs that are in a stay, or that it doesn't outrank yet.
@@ -234,7 +240,7 @@ spec fn Scheduler.is_kept_out(self, waiter: Standing, now: Ticks) -> Bool {
 
 // Time ends both of these reasons, for every job.
 spec fn Scheduler.keeps_place(self, standing: Standing, waiter: Standing, now: Ticks) -> Bool {
-  (standing.has_returned and now < standing.since + @stay)
+  (standing.last_move == :bring_back and now < standing.since + @stay)
     or waiter.importance * (now - waiter.since) * max(standing.estimate, 1)
       <= standing.importance * @stay * max(waiter.estimate, 1)
 }
@@ -249,7 +255,7 @@ spec fn returns_start_stays(after: Scheduler, moves: [Move], now: Ticks) -> Bool
   every move in moves {
     if move.action is :bring_back {
       after.running.get(move.job) is some(standing)
-        and standing.has_returned
+        and standing.last_move == :bring_back
         and standing.since == now
     }
   }
