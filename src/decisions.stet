@@ -3,6 +3,8 @@
 import ./pages { JobId, PageCount, Ticks }
 
 pub type Action =
+  | hold        // kept out on arrival, because its size doesn't fit
+  | start       // let in after a hold
   | shed        // parked because the running jobs need more than the memory
   | rotate_out  // parked to give a more urgent job its turn
   | bring_back
@@ -11,15 +13,20 @@ pub type Action =
 pub data Move { tick: Ticks, job: JobId, action: Action, estimate: PageCount, demand: Int }
 
 // A job is absent before it arrives, and after it finishes.
-pub type Place = absent | running | parked
+pub type Place = absent | held | running | parked
 
-// Where these moves take a job. It's none if one parks it when it isn't running, or brings it back
-// when it isn't parked.
+// Where these moves take a job. It's none if one of them can't be made from where the job is.
 pub spec fn place_after(moves: [Move], job: JobId, start: Place) -> Place? {
   last = moves.last() else return start
   place = try place_after(moves[..moves.size - 1], job, start)
   if last.job != job { return place }
-  match (place, last.action) {
+  place_after_action(place, last.action)
+}
+
+pub spec fn place_after_action(place: Place, action: Action) -> Place? {
+  match (place, action) {
+    (:absent, :hold) => Place.held
+    (:held, :start) => Place.running
     (:running, :shed | :rotate_out) => Place.parked
     (:parked, :bring_back) => Place.running
     else => none

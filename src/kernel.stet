@@ -7,7 +7,7 @@ part kernel_rules
 
 import random
 import ./memory { Memory }
-import ./decisions { Move, Place, place_after, respects_stays }
+import ./decisions { Move, Place, place_after, place_after_action, respects_stays }
 import ./numbering { Numbering }
 import ./pages { JobId, PageCount, Reference, Ticks }
 import ./program { Cursor }
@@ -16,7 +16,7 @@ import ./sizes
 import ./working_set { WorkingSet }
 import ./workload { Importance, JobSize, Settings, Workload }
 
-// Whether the medium-term scheduler gets to park jobs.
+// Whether the medium-term scheduler gets to hold and park jobs.
 pub type Control = off | on
 
 pub data JobOutcome {
@@ -28,6 +28,7 @@ pub data JobOutcome {
   largest_estimate: PageCount = 0,  // that, or its size if that's larger and never lapsed
   times_parked: Int = 0,
   ticks_parked: Ticks = 0,
+  ticks_held: Ticks = 0,
 }
 
 pub data Outcome { jobs: List<JobOutcome>, write_backs: Int, moves: List<Move> }
@@ -47,7 +48,7 @@ pub fn run(workload: Workload, control: Control) -> Outcome fails ClockOverflow 
   // Every job in the script has an outcome.
   claim if succeeds { result.jobs.size == workload.jobs.size }
 
-  // The run without control parks nobody.
+  // The run without control holds and parks nobody.
   claim if succeeds and control is :off { result.moves.is_empty() }
 
   var kernel = Kernel(workload)
@@ -68,7 +69,7 @@ pub fn run(workload: Workload, control: Control) -> Outcome fails ClockOverflow 
   kernel.outcome()
 }
 
-type Activity = expected | computing | faulted(Reference) | loading | finished
+type Activity = expected | held(since: Ticks) | computing | faulted(Reference) | loading | finished
 
 type Task {
   cursor: Cursor,
@@ -108,7 +109,7 @@ type Kernel {
   claim every method {
     @settings == old @settings and @tasks.size == old @tasks.size
   }
-  claim every method except [review] { @moves == old @moves }
+  claim every method except [admit_arrivals, review] { @moves == old @moves }
 
 fn Kernel.new(workload: Workload) -> Kernel {
   // The machine and its scheduler start with the script's memory and stay.
@@ -157,7 +158,7 @@ fn Kernel.outcome(self) -> Outcome {
   // No job is left behind.
   claim every task in @tasks { task.activity is :finished }
 
-  // A running job would be in a queue. With none running and no review due, none is parked either.
+  // A running job would be in a queue. With none running and no review due, none is waiting either.
   prove @scheduler.running.is_empty()
 
   Outcome { jobs: @tasks.map(task => task.outcome), write_backs: @write_backs, moves: @moves }
@@ -194,8 +195,12 @@ fn Kernel.admit_arrivals(edit self, control: Control) {
     @arrivals.pop_front()
     edit task = @tasks[arrival.job]
     if control is :on { task.size = arrival.size }
-    @scheduler.admit(arrival.job, arrival.importance, task.size, @now)
-    @enter(arrival.job, :computing)
+    if @scheduler.admit(arrival.job, arrival.importance, task.size, @now) is some(hold) {
+      @enter(arrival.job, :held(@now))
+      @moves.push(hold)
+    } else {
+      @enter(arrival.job, :computing)
+    }
   }
 }
 
@@ -288,7 +293,7 @@ fn Kernel.enter(edit self, job: JobId, activity: Activity) {
       @ready.push_back(job)
     }
     :faulted(_) => @faulted.push_back(job)
-    :expected | :loading | :finished => {}
+    :expected | :held(_) | :loading | :finished => {}
   }
 }
 
@@ -353,10 +358,7 @@ fn Kernel.review(edit self) {
   moves = @scheduler.review(@now)
   for at, move in moves {
     invariant @is_consistent()
-    invariant every job, task in old @tasks {
-      job < @tasks.size and @tasks[job].activity == task.activity
-    }
-
+    invariant keeps_activities(old self, self)
     invariant every job: JobId {
       place_after(moves[..at], job, (old self).place(job)) == @place(job)
     }
@@ -370,15 +372,12 @@ fn Kernel.review(edit self) {
 
 fn Kernel.carry_out(edit self, move: Move) {
   proved require @is_consistent()
-  claim every job, task in old @tasks {
-    job < @tasks.size and @tasks[job].activity == task.activity
-  }
-
-  proved require @place(move.job)
-    == if move.action is :bring_back { Place.parked } else { Place.running }
+  proved require move.action is not :hold
+  proved require place_after_action(@place(move.job), move.action) is not none
+  claim keeps_activities(old self, self)
   claim if succeeds { @is_consistent() }
   claim if succeeds {
-    @place(move.job) == if move.action is :bring_back { Place.running } else { Place.parked }
+    @place(move.job) == place_after_action((old self).place(move.job), move.action)
   }
 
   claim every other: JobId {
@@ -386,9 +385,17 @@ fn Kernel.carry_out(edit self, move: Move) {
   }
 
   match move.action {
+    :hold => panic("a review holds nobody")
+    :start => @start(move.job)
     :shed | :rotate_out => @park(move.job)
     :bring_back => @bring_back(move.job)
   }
+}
+
+fn Kernel.start(edit self, job: JobId) {
+  :held(since) = @tasks[job].activity else panic("only a held job is started")
+  @tasks[job].outcome.ticks_held = @now - since
+  @enter(job, :computing)
 }
 
 // The frames are free at once, since any read into one of them queues behind these writes.

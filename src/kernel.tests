@@ -73,6 +73,25 @@ test "jobs that each read one high page take little real memory" {
   expect outcome.finishes() == List.filled_by(100, job => 50 * job + 51)
 }
 
+test "an arrival is judged before a read that ends at its tick" {
+  jobs = "memory 1; disk 10; size 1; job a; read 0; job b arrives 11; read 0"
+  expect controlled(jobs).moves == [
+    Move { tick: 11, job: 1, action: :hold, estimate: 1, demand: 1 },
+    Move { tick: 11, job: 1, action: :start, estimate: 1, demand: 1 },
+  ]
+}
+
+test "a hold prompts no review, and isn't counted as parking" {
+  outcome = controlled(
+    "memory 1; disk 10; stay 1; size 1; job a; read 0 0 0; "
+      + "job b importance 9 arrives 2; read 0; job c arrives 5; read 0"
+  )
+
+  expect outcome.finishes() == [13, 24, 35]
+  expect outcome.jobs.map(job => job.ticks_held) == [0, 11, 19]
+  expect outcome.jobs.all(job => job.times_parked == 0 and job.ticks_parked == 0)
+}
+
 const two_sweeps = "job a; repeat 500; read 0-59; end; job b; repeat 500; read 0-59; end"
 
 test "parking one of two jobs that thrash lets both finish far sooner" {

@@ -9,10 +9,11 @@ spec fn Kernel.is_sound(self) -> Bool {
     and @remembers_stays()
 }
 
-// The kernel has each job where the scheduler says that it is, and only a move parks one.
+// The kernel has each job where the scheduler says that it is, and only a move keeps one out.
 spec fn Kernel.obeys_scheduler(self) -> Bool {
   every job: JobId {
-    @place(job) == @scheduler.place(job) and (@place(job) is not :parked or not @moves.is_empty())
+    @place(job) == @scheduler.place(job)
+      and (@place(job) is :absent | :running or not @moves.is_empty())
   }
 }
 
@@ -22,6 +23,7 @@ spec fn Kernel.place(self, job: JobId) -> Place {
 
 spec fn Task.place(self) -> Place {
   if @activity is :expected | :finished { return :absent }
+  if @activity is :held(_) { return :held }
   if @parked_since is none { :running } else { :parked }
 }
 
@@ -30,7 +32,9 @@ spec fn Kernel.is_consistent(self) -> Bool {
   @only_running_jobs_hold_frames()
     and @queues_match_activities()
     and @has_budgets()
-    and (every task in @tasks { task.activity is not :expected or task.parked_since is none })
+    and (every task in @tasks {
+      task.activity is not :expected | :held(_) or task.parked_since is none
+    })
     and (@load?.done_at else 0) <= @disk_idle_at
 }
 
@@ -38,8 +42,8 @@ spec fn Kernel.only_running_jobs_hold_frames(self) -> Bool {
   every job, task in @tasks { task.place() is :running or @memory.frames_held(job) == 0 }
 }
 
-// A running job is queued once for what it needs next, or else its page is being read. A parked job
-// is in no queue.
+// A running job is queued once for what it needs next, or else its page is being read. A held or
+// parked job is in no queue.
 spec fn Kernel.queues_match_activities(self) -> Bool {
   every job, task in @tasks {
     @ready.items().count(queued => queued == job)
@@ -64,6 +68,15 @@ spec fn has_advanced(before: Kernel, later: Kernel, job: JobId) -> Bool {
     and job < later.tasks.size
     and (later.has_finished(job)
       or later.tasks[job].outcome.references > before.tasks[job].outcome.references)
+}
+
+// Each job takes up where it left off, except that a held one may have started.
+spec fn keeps_activities(before: Kernel, later: Kernel) -> Bool {
+  every job, task in before.tasks {
+    job < later.tasks.size
+      and (later.tasks[job].activity == task.activity
+        or (task.activity is :held(_) and later.tasks[job].activity is :computing))
+  }
 }
 
 spec fn Kernel.follows_settings(self) -> Bool {
@@ -96,7 +109,7 @@ spec fn Kernel.has_finished(self, job: JobId) -> Bool {
   job < @tasks.size and @tasks[job].activity is :finished
 }
 
-// If the last running job finishes while another is parked, a review follows.
+// If the last running job finishes while another waits, a review follows.
 spec fn Kernel.will_fill_empty_machine(self) -> Bool {
   @scheduler.waiting.is_empty() or not @scheduler.running.is_empty() or @is_review_due
 }

@@ -14,7 +14,7 @@ import ./workload { Settings }
 // whole jobs, and compares their completion times.
 data Options {
   file: cli.File?,  // the script, or else standard input
-  moves: Bool,      // also list when each job was parked and brought back
+  moves: Bool,      // also list when each job was held, started, parked and brought back
   set: List<Text>,  // override memory, disk, slice, sample, window, review, stay, seed or size
 }
 

@@ -19,12 +19,13 @@ data ModelJob {
   place: Place = :away,
   since: Int = 0,
   keeps_place_until: Int = 0,
+  keeps_turn_until: Int = 0,  // Until then, only an overload can park it.
   estimate: Int = 0,
   wants_page: Bool = false,
   outcome: JobOutcome = JobOutcome {},
 }
 
-type Place = away | inside | parked
+type Place = away | at_door | inside | parked
 data Frame { job: Int, page: u32, is_used: Bool, is_dirty: Bool }
 
 data Model {
@@ -62,7 +63,7 @@ fn modeled(workload: Workload, references: [List<Reference>], control: Control) 
 
   while model.jobs.any(job => job.outcome.finished_at == 0) {
     for id, job in jobs {
-      if job.arrives == model.now { model.let_in(id) }
+      if job.arrives == model.now { model.arrive(id) }
     }
 
     if not model.disk_work.is_empty() and model.disk_work.remove(0) is some(id) { model.wake(id) }
@@ -80,6 +81,17 @@ fn modeled(workload: Workload, references: [List<Reference>], control: Control) 
   }
 }
 
+fn Model.arrive(edit self, id: Int) {
+  inside = @jobs_in(:inside)
+  size = @jobs[id].size
+  if size == 0 or inside.is_empty() or @pages(inside) + size <= @settings.memory {
+    @let_in(id)
+  } else {
+    @move_to(id, :at_door)
+    @record(id, :hold)
+  }
+}
+
 fn Model.let_in(edit self, id: Int) {
   @move_to(id, :inside)
   if @disk_work.has(id) { return }
@@ -89,6 +101,7 @@ fn Model.let_in(edit self, id: Int) {
 fn Model.move_to(edit self, id: Int, place: Place) {
   edit job = @jobs[id]
   if job.place is :parked { job.outcome.ticks_parked += @now - job.since }
+  if job.place is :at_door { job.outcome.ticks_held += @now - job.since }
   job.place = place
   job.since = @now
 }
@@ -214,19 +227,26 @@ fn Model.review(edit self) {
   for id in @fewest_to_park(sheddable, 0) { @park(id, :shed) }
 
   loop {
-    next = @jobs_in(:parked)
-        .min_by(id => (-@urgency(id, @now - @jobs[id].since), @jobs[id].since, id))
-      else return
+    next = (@jobs_in(:at_door) + @jobs_in(:parked)).min_by(
+      id => (-@urgency(id, @now - @jobs[id].since), @jobs[id].since, id)
+    ) else return
     estimate = @jobs[next].estimate
     urgency = @urgency(next, @now - @jobs[next].since)
-    leavers = @fewest_to_park(@parkable().filter(id => urgency > @urgency(id, @stay)), estimate)
+    outranked = @parkable().filter(id => urgency > @urgency(id, @stay))
+    leavers = @fewest_to_park(outranked.filter(id => @now >= @jobs[id].keeps_turn_until), estimate)
     stayers = @jobs_in(:inside).filter(id => not leavers.has(id))
     if not stayers.is_empty() and @pages(stayers) + estimate > @settings.memory { return }
 
     for id in leavers { @park(id, :rotate_out) }
+    was_held = @jobs[next].place is :at_door
     @let_in(next)
-    @jobs[next].keeps_place_until = @now + @stay
-    @record(next, :bring_back)
+    if was_held {
+      @jobs[next].keeps_turn_until = @now + @stay
+      @record(next, :start)
+    } else {
+      @jobs[next].keeps_place_until = @now + @stay
+      @record(next, :bring_back)
+    }
   }
 }
 
@@ -327,7 +347,7 @@ test "it matches wherever the pages are, and a few references take little real m
   expect outcome == modeled(workload, references, control)
 }
 
-test "it matches on fixed workloads, which make every kind of move often" {
+test "it matches on fixed workloads, which have no sizes, and park and return often" {
   var moves = List<Move>()
   for seed in 0..200 {
     (workload, references) = drawn_workload(seed)
@@ -336,7 +356,10 @@ test "it matches on fixed workloads, which make every kind of move often" {
     moves.extend(outcome.moves)
   }
 
-  for action in Action.all { expect moves.count(move => move.action == action) > 200 }
+  expect not moves.any(move => move.action is :hold | :start)
+  for action in [Action.shed, :rotate_out, :bring_back] {
+    expect moves.count(move => move.action == action) > 200
+  }
 }
 
 // Adds a stream of overlapping jobs, most of which finish before their first sample, and shrinks
@@ -389,6 +412,18 @@ fn drawn_with_sizes(seed: Int, is_stream: Bool = false) -> (Workload, List<List<
 test "it matches when jobs have sizes" (seed: Int, is_stream: Bool) {
   (workload, references) = drawn_with_sizes(seed, is_stream)
   expect kernel.run(workload, :on) == modeled(workload, references, :on)
+}
+
+test "it matches on fixed workloads with sizes, which make every kind of move often" {
+  var moves = List<Move>()
+  for seed in 0..300 {
+    (workload, references) = drawn_with_sizes(seed)
+    outcome = kernel.run(workload, :on)
+    expect outcome == modeled(workload, references, :on)
+    moves.extend(outcome.moves)
+  }
+
+  for action in Action.all { expect moves.count(move => move.action == action) > 200 }
 }
 
 test "sizes never change the run without control" (seed: Int) {

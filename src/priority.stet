@@ -1,6 +1,6 @@
 // Who goes out first, and who comes back first.
 //
-// A job's weight is its importance for each page that it needs, and a parked job's urgency is its
+// A job's weight is its importance for each page that it needs, and a waiting job's urgency is its
 // weight times its time out. These fractions are compared exactly, by cross-multiplying.
 import ./decisions { Action }
 import ./pages { JobId, PageCount, Ticks }

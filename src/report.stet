@@ -98,6 +98,8 @@ pub fn moves(workload: Workload, controlled: Outcome) -> Text {
 }
 
 table describe(action: Action) -> Str {
+  :hold       => "held"
+  :start      => "started"
   :shed       => "parked"
   :rotate_out => "rotated out"
   :bring_back => "returned"

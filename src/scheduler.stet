@@ -8,12 +8,12 @@ pub type Scheduler {
   pub readonly memory: Positive,
   pub readonly stay: Positive,
   pub readonly running: Map<JobId, Standing> = Map(),
-  pub readonly waiting: Map<JobId, Standing> = Map(),
+  pub readonly waiting: Map<JobId, Standing> = Map(),  // the held and the parked
   demand: Int = 0,
 }
   claim @demand == @running.values().sum(standing => standing.estimate)
   claim every job, standing in @running { standing.job == job }
-  // No job is both running and parked.
+  // No job is both running and waiting.
   claim every job, standing in @waiting { standing.job == job and not @running.has(job) }
   claim every method { @memory == old @memory and @stay == old @stay }
 
@@ -24,15 +24,30 @@ pub fn Scheduler.new(memory: Positive, stay: Positive) -> Scheduler {
   Scheduler { memory, stay }
 }
 
-// A new job starts at once, since only running it can show how large it is.
-pub fn Scheduler.admit(edit self, job: JobId, importance: Importance, size: JobSize, now: Ticks) {
+// Starts a new job, or else returns the move that holds it. One with no size always starts, since
+// only running it can show how large it is.
+pub fn Scheduler.admit(
+  edit self,
+  job: JobId,
+  importance: Importance,
+  size: JobSize,
+  now: Ticks,
+) -> Move? {
   require not @running.has(job) and not @waiting.has(job)
-  claim @running.get(job)
-    == Standing { job, importance, since: now, estimate: size, last_move: none }
+  claim @standing(job)
+    == Standing { job, importance, since: now, estimate: size, last_move: result?.action }
+  claim @place(job) == if result is none { Place.running } else { Place.held }
   claim leaves_others_alone(old self, self, job)
 
-  @running[job] = Standing { job, importance, since: now, estimate: size }
+  standing = Standing { job, importance, since: now, estimate: size }
+  if size > 0 and not @has_room_for(standing) {
+    @waiting[job] = Standing { ..standing, last_move: :hold }
+    return Move { tick: now, job, action: :hold, estimate: size, demand: @demand }
+  }
+
+  @running[job] = standing
   @demand += size
+  none
 }
 
 pub fn Scheduler.set_estimate(edit self, job: JobId, estimate: PageCount) {
@@ -60,8 +75,8 @@ pub fn Scheduler.retire(edit self, job: JobId) {
   }
 }
 
-// Parks jobs until the rest fit, and then brings jobs back in order of urgency. Nobody overtakes a
-// job that doesn't fit yet, or small jobs could keep a large one out.
+// Parks jobs until the rest fit, and then lets waiting jobs in by urgency. None of them overtakes
+// one that doesn't fit yet, or small jobs could keep a large one out.
 pub fn Scheduler.review(edit self, now: Ticks) -> List<Move> {
   // A parked job returns only when its estimated pages fit, unless it would run alone.
   claim if result.any(move => move.action is :bring_back) { @fits_or_is_alone() }
@@ -75,10 +90,10 @@ pub fn Scheduler.review(edit self, now: Ticks) -> List<Move> {
   // No job is lost or made up, and each keeps its estimate and importance, wherever it goes.
   claim keeps_jobs(old self, self)
 
-  // The machine isn't left empty while a job is parked.
+  // The machine isn't left empty while a job waits.
   claim @waiting.is_empty() or not @running.is_empty()
 
-  // A review stops only at a job that can't return, even if all that may make way for it did.
+  // A review stops only at a job that can't come in, even if all that may make way for it did.
   claim @waiting.is_empty() or any _, waiter in @waiting { @is_kept_out(waiter, now) }
 
   // The moves say just what happened, so a kernel that carries them out agrees with the scheduler.
@@ -103,7 +118,7 @@ pub fn Scheduler.review(edit self, now: Ticks) -> List<Move> {
 
     if not @has_room_for(waiter) { @make_room_for(waiter, now, edit moves) }
     if not @has_room_for(waiter) { break }
-    @bring_back(waiter.job, now, edit moves)
+    @let_in(waiter.job, now, edit moves)
   }
 
   moves
@@ -114,7 +129,7 @@ fn Scheduler.shed_load(edit self, now: Ticks, edit moves: List<Move>) {
   claim records_moves(old self, self, old moves, moves, now)
 
   var candidates =
-    @running.values().filter(standing => { standing.estimate > 0 and @may_park(standing, now) })
+    @running.values().filter(standing => { standing.estimate > 0 and @may_shed(standing, now) })
 
   // If every job with an estimate may go, the heaviest stays, even if it's larger than the memory.
   if candidates.sum(standing => standing.estimate) == @demand {
@@ -140,7 +155,7 @@ fn Scheduler.make_room_for(edit self, waiter: Standing, now: Ticks, edit moves: 
   claim @has_room_for(waiter) or (@is_kept_out(waiter, now) and identical(@waiting, old @waiting))
 
   candidates = @running.values().filter(standing => {
-    @may_park(standing, now) and priority.outranks(waiter, standing, now, @stay)
+    @may_rotate_out(standing, now) and priority.outranks(waiter, standing, now, @stay)
   })
 
   needed = @demand + waiter.estimate - @memory
@@ -157,15 +172,20 @@ fn Scheduler.make_room_for(edit self, waiter: Standing, now: Ticks, edit moves: 
   }
 }
 
-fn Scheduler.may_park(self, standing: Standing, now: Ticks) -> Bool {
+// A start is no shelter from an overload, so understating a size doesn't buy a safe place.
+fn Scheduler.may_shed(self, standing: Standing, now: Ticks) -> Bool {
   standing.last_move != :bring_back or now - standing.since >= @stay
+}
+
+fn Scheduler.may_rotate_out(self, standing: Standing, now: Ticks) -> Bool {
+  standing.last_move is not some(:start | :bring_back) or now - standing.since >= @stay
 }
 
 fn Scheduler.has_room_for(self, waiter: Standing) -> Bool {
   @running.is_empty() or @demand + waiter.estimate <= @memory
 }
 
-// The parked job that's next in line.
+// The waiting job that's next in line.
 fn Scheduler.most_urgent(self, now: Ticks) -> Standing? {
   claim if result is some(waiter) {
     @waiting.get(waiter.job) == waiter
@@ -187,18 +207,21 @@ fn Scheduler.park(edit self, job: JobId, action: Action, now: Ticks, edit moves:
   moves.push(Move { tick: now, job, action, estimate: standing.estimate, demand: @demand })
 }
 
-fn Scheduler.bring_back(edit self, job: JobId, now: Ticks, edit moves: List<Move>) {
-  Standing { importance, estimate, .. } =
-    @waiting.swap_remove(job) else panic("only a parked job returns")
-  @running[job] = Standing { job, importance, estimate, since: now, last_move: :bring_back }
-  @demand += estimate
-  moves.push(Move { tick: now, job, action: :bring_back, estimate, demand: @demand })
+// Starts a held job, or brings back a parked one.
+fn Scheduler.let_in(edit self, job: JobId, now: Ticks, edit moves: List<Move>) {
+  standing = @waiting.swap_remove(job) else panic("only a waiting job is let in")
+  action: Action = if standing.last_move == :hold { :start } else { :bring_back }
+  @running[job] = Standing { ..standing, since: now, last_move: action }
+  @demand += standing.estimate
+  moves.push(Move { tick: now, job, action, estimate: standing.estimate, demand: @demand })
 }
 
 // The terms of the claims above, which call none of the code that they judge.
 
 pub spec fn Scheduler.place(self, job: JobId) -> Place {
-  if @running.has(job) { :running } else if @waiting.has(job) { :parked } else { :absent }
+  if @running.has(job) { return :running }
+  standing = @waiting.get(job) else return :absent
+  if standing.last_move == :hold { :held } else { :parked }
 }
 
 spec fn Scheduler.fits_or_is_alone(self) -> Bool {
@@ -232,7 +255,8 @@ spec fn Scheduler.is_staying(self, job: JobId, now: Ticks) -> Bool {
     and now < standing.since + @stay
 }
 
-// The waiter doesn't fit beside the jobs that are in a stay, or that it doesn't outrank yet.
+// The waiter doesn't fit beside the jobs that were let in less than a stay ago, or that it doesn't
+// outrank yet.
 spec fn Scheduler.is_kept_out(self, waiter: Standing, now: Ticks) -> Bool {
   keepers = @running.values().filter(standing => @keeps_place(standing, waiter, now))
   not keepers.is_empty() and keepers.sum(standing => standing.estimate) + waiter.estimate > @memory
@@ -240,7 +264,7 @@ spec fn Scheduler.is_kept_out(self, waiter: Standing, now: Ticks) -> Bool {
 
 // Time ends both of these reasons, for every job.
 spec fn Scheduler.keeps_place(self, standing: Standing, waiter: Standing, now: Ticks) -> Bool {
-  (standing.last_move == :bring_back and now < standing.since + @stay)
+  (standing.last_move is some(:start | :bring_back) and now < standing.since + @stay)
     or waiter.importance * (now - waiter.since) * max(standing.estimate, 1)
       <= standing.importance * @stay * max(waiter.estimate, 1)
 }
@@ -275,7 +299,7 @@ spec fn only_parks_fairly(
     and after.running.size <= before.running.size
     and moves_before.is_prefix_of(moves)
     and every at in moves_before.size..moves.size {
-      moves[at].action is not :bring_back and not before.is_staying(moves[at].job, now)
+      moves[at].action is :shed | :rotate_out and not before.is_staying(moves[at].job, now)
     }
 }
 

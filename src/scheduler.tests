@@ -2,7 +2,7 @@
 fn scheduler_with(jobs: [(PageCount, Importance)]) -> Scheduler {
   var scheduler = Scheduler(100, 50)
   for job, (estimate, importance) in jobs {
-    scheduler.admit(job, importance, size: 0, now: 0)
+    expect scheduler.admit(job, importance, size: 0, now: 0) is none
     scheduler.set_estimate(job, estimate)
   }
 
@@ -33,7 +33,7 @@ test "a job that's larger than the memory runs alone" {
   var scheduler = scheduler_with([(300, 1), (200, 1)])
   expect scheduler.decisions(1) == "shed 0"
   scheduler.retire(1)
-  scheduler.admit(2, 1, size: 0, now: 2)
+  expect scheduler.admit(2, 1, size: 0, now: 2) is none
   expect scheduler.decisions(2) == ""
   scheduler.retire(2)
   expect scheduler.decisions(3) == "bring_back 0"
@@ -114,6 +114,60 @@ test "a job that would fit doesn't overtake a more urgent one" {
   expect scheduler.decisions(10) == ""
 }
 
+fn Scheduler.holds(
+  edit self,
+  job: JobId,
+  size: JobSize,
+  now: Ticks,
+  importance: Importance = 1,
+) -> Bool {
+  @admit(job, importance, size, now) is not none
+}
+
+test "an arrival is held unless it fits or has no size, whoever else is waiting" {
+  var scheduler = scheduler_with([(60, 1)])
+  expect scheduler.holds(1, size: 41, now: 0)
+  expect not scheduler.holds(2, size: 40, now: 0)
+  scheduler.set_estimate(2, 99)
+  expect not scheduler.holds(3, size: 0, now: 0)
+}
+
+test "an arrival that's larger than the memory starts only if it would run alone" {
+  var scheduler = scheduler_with([(0, 1)])
+  expect scheduler.holds(1, size: 101, now: 0)
+  scheduler.retire(0)
+  expect not scheduler.holds(2, size: 101, now: 0)
+}
+
+test "held and parked jobs wait in one line, a held one from its arrival" {
+  var scheduler = scheduler_with([(60, 1), (60, 1)])
+  expect scheduler.holds(2, size: 60, now: 5)
+  expect scheduler.decisions(10) == "shed 1"
+  expect scheduler.holds(3, size: 60, now: 15)
+  expect scheduler.decisions(55) == ""
+  expect scheduler.decisions(56) == "rotate_out 0, start 2"
+  expect scheduler.decisions(106) == "rotate_out 2, bring_back 1"
+  expect scheduler.decisions(156) == "rotate_out 1, start 3"
+}
+
+test "for a stay after its start, a job can be parked by an overload but not rotated out" {
+  var scheduler = scheduler_with([(100, 1)])
+  expect scheduler.holds(1, size: 10, now: 0)
+  scheduler.retire(0)
+  expect scheduler.decisions(10) == "start 1"
+
+  var outranked = copy scheduler
+  expect outranked.holds(2, size: 100, now: 10, importance: 1000)
+  expect outranked.decisions(59) == ""
+  expect outranked.decisions(60) == "rotate_out 1, start 2"
+
+  expect not scheduler.holds(2, size: 20, now: 10)
+  scheduler.set_estimate(1, 90)
+  expect scheduler.decisions(11) == "shed 1"
+  scheduler.retire(2)
+  expect scheduler.decisions(12) == "bring_back 1"
+}
+
 type FewPages = Int where 0 <= it <= 12
 type LowImportance = Int where 1 <= it <= 2
 type FewJobs = List<(FewPages, LowImportance)> where 1 <= it.size <= 4
@@ -129,7 +183,7 @@ test "every long job gets its turns, whatever short jobs keep arriving" (
 
   var scheduler = Scheduler(10, stay), last_ran = List.filled(long.size, 0)
   for job, (estimate, importance) in long {
-    scheduler.admit(job, importance, size: 0, now: 0)
+    expect scheduler.admit(job, importance, size: 0, now: 0) is none
     scheduler.set_estimate(job, estimate)
   }
 
@@ -137,7 +191,7 @@ test "every long job gets its turns, whatever short jobs keep arriving" (
     // A short job arrives at every tick, and lasts for two.
     newcomer = long.size + now
     (estimate, importance) = short[now % short.size]
-    scheduler.admit(newcomer, importance, size: 0, now)
+    expect scheduler.admit(newcomer, importance, size: 0, now) is none
     scheduler.set_estimate(newcomer, estimate)
     if now >= 2 { scheduler.retire(newcomer - 2) }
 
