@@ -311,3 +311,224 @@ test "a size that's out of range is refused" with scenarios {
       == refusal(2, "--set: expected 0 to 4294967295, but found '-1'")
   })
 }
+
+test "a job is held until its size fits, and a later one that fits starts at once" with scenarios {
+  jobs = looping_job("dem size 200", 100, "read 0-199")
+    + looping_job("slope size 100", 50, "read 0-99")
+    + looping_job("thumb arrives 500 size 56", 20, "read 0-55")
+  expected = """
+      tick  job    move     its pages  running pages
+         0  slope  held           100     200 of 256
+    33,258  slope  started        100     100 of 256
+
+    ticks to complete  without control  with control  speedup  times parked  ticks out  ticks held  size  measured
+    dem                         40,218        33,258    1.21x             0          0           0   200       200
+    slope                       17,817        43,258    0.41x             0          0      33,258   100       100
+    thumb                        9,434         6,634    1.42x             0          0           0    56        56
+
+    whole machine      without control  with control
+    mean completion             22,490        27,717
+    all done at tick            40,218        43,258
+    page faults                    356           356
+    pages written out                0             0
+    processor busy               64.9%         60.4%
+
+    """
+
+  with_tool(() => {
+    expect run_command("--moves", input: jobs) == CommandResult { stdout: expected }
+  })
+}
+
+test "--set size overrides the setting, but not a job's own size" with scenarios {
+  jobs = "memory 10\ndisk 2\nsize 3\n"
+    + looping_job("a", 5, "read 0-5")
+    + looping_job("b", 5, "read 0-5")
+    + looping_job("c size 0", 5, "read 0-1")
+    + looping_job("d size 5000 arrives 1000", 5, "read 0-3")
+  expected = """
+    tick  job  move     its pages  running pages
+       0  b    held             6        6 of 10
+      50  b    started          6        6 of 10
+
+    ticks to complete  without control  with control  speedup  times parked  ticks out  ticks held   size  measured
+    a                               69            50    1.38x             0          0           0      6         0
+    b                               92            92    1.00x             0          0          50      6         0
+    c                               21            17    1.24x             0          0           0      0         0
+    d                               28            28    1.00x             0          0           0  5,000         0
+
+    whole machine      without control  with control
+    mean completion                 53            47
+    all done at tick             1,028         1,028
+    page faults                     30            18
+    pages written out                0             0
+    processor busy                8.8%          8.8%
+
+    """
+
+  with_tool(() => {
+    expect run_command("--moves --set size=6", input: jobs) == CommandResult { stdout: expected }
+  })
+}
+
+test "a held job starts when an overstated size lapses" with scenarios {
+  jobs = "memory 10\ndisk 2\nsample 10\nwindow 3\nreview 1\nstay 1000\n"
+    + looping_job("a size 9", 50, "read 0-3")
+    + looping_job("b size 5", 10, "read 0-4")
+  expected = """
+    tick  job  move     its pages  running pages
+       0  b    held             5        9 of 10
+      38  b    started          5        9 of 10
+
+    ticks to complete  without control  with control  speedup  times parked  ticks out  ticks held  size  measured
+    a                              212           209    1.01x             0          0           0     9         4
+    b                              257           266    0.97x             0          0          38     5         5
+
+    whole machine      without control  with control
+    mean completion                235           238
+    all done at tick               257           266
+    page faults                      9             9
+    pages written out                0             0
+    processor busy               97.3%         94.0%
+
+    """
+
+  with_tool(() => {
+    expect run_command("--moves", input: jobs) == CommandResult { stdout: expected }
+  })
+}
+
+test "an overload parks a job that understated its size, soon after its start" with scenarios {
+  jobs = "memory 10\ndisk 2\nsample 8\nwindow 2\nreview 1\nstay 1000\n"
+    + looping_job("first size 10", 1, "read 0-3")
+    + looping_job("a size 3", 10, "read 0-7")
+    + looping_job("b size 3 importance 2", 10, "read 0-7")
+  expected = """
+    tick  job  move      its pages  running pages
+       0  a    held              3       10 of 10
+       0  b    held              3       10 of 10
+      12  b    started           3        3 of 10
+      12  a    started           3        6 of 10
+      40  b    parked            8        3 of 10
+     120  b    returned          8        8 of 10
+
+    ticks to complete  without control  with control  speedup  times parked  ticks out  ticks held  size  measured
+    first                           21            12    1.75x             0          0           0    10         0
+    a                              327           120    2.73x             0          0          12     3         8
+    b                              329           208    1.58x             1         80          12     3         8
+
+    whole machine      without control  with control
+    mean completion                226           113
+    all done at tick               329           208
+    page faults                    164            29
+    pages written out                0             0
+    processor busy               49.8%         78.8%
+
+    """
+
+  with_tool(() => {
+    expect run_command("--moves", input: jobs) == CommandResult { stdout: expected }
+  })
+}
+
+test "a job that has started isn't rotated out for a stay" with scenarios {
+  jobs = "memory 10\ndisk 1\nsample 8\nwindow 2\nreview 1\nstay 50\nsize 8\n"
+    + looping_job("a", 12, "read 0-7")
+    + looping_job("b importance 3", 12, "read 0-7")
+    + looping_job("c importance 100 arrives 30", 3, "read 0-7")
+  expected = """
+    tick  job  move         its pages  running pages
+       0  b    held                 8        8 of 10
+      24  a    rotated out          8        0 of 10
+      24  b    started              8        8 of 10
+      30  c    held                 8        8 of 10
+      80  b    rotated out          8        0 of 10
+      80  c    started              8        8 of 10
+     112  b    returned             8        8 of 10
+     168  a    returned             8        8 of 10
+
+    ticks to complete  without control  with control  speedup  times parked  ticks out  ticks held  size  measured
+    a                              216           256    0.84x             1        144           0     8         8
+    b                              217           168    1.29x             1         32          24     8         8
+    c                               71            82    0.87x             0          0          50     8         8
+
+    whole machine      without control  with control
+    mean completion                168           169
+    all done at tick               217           256
+    page faults                    216            40
+    pages written out                0             0
+    processor busy               99.5%         84.4%
+
+    """
+
+  with_tool(() => {
+    expect run_command("--moves", input: jobs) == CommandResult { stdout: expected }
+  })
+}
+
+test "the warning counts a size that never lapsed as the largest estimate" with scenarios {
+  jobs = "memory 16\ndisk 10\nsample 2\nwindow 2\n"
+    + looping_job("right size 8", 6, "read 0-7")
+    + looping_job("low size 8", 6, "read 0-23")
+    + looping_job("none", 5, "read 0-15")
+  expected = """
+    Nobody sat out.
+
+    ticks to complete  without control  with control  speedup  times parked  ticks out  ticks held  size  measured
+    right                        1,421         1,421    1.00x             0          0           0     8         4
+    low                          2,784         2,784    1.00x             0          0           0     8         4
+    none                         2,081         2,081    1.00x             0          0           0     0         4
+
+    whole machine      without control  with control
+    mean completion              2,095         2,095
+    all done at tick             2,784         2,784
+    page faults                    272           272
+    pages written out                0             0
+    processor busy                9.8%          9.8%
+
+    Warning: 2 of 3 jobs thrashed with too low an estimate.
+    Worst is low: pages used 24, largest estimate 8, faults 144.
+    Try a sample that makes sample x window about one pass over its pages.
+
+    """
+
+  with_tool(() => {
+    expect run_command("--moves", input: jobs) == CommandResult { stdout: expected }
+  })
+}
+
+test "sizes keep large jobs apart, though no sample can confirm them" with scenarios {
+  jobs =
+    "memory 10000\n" + List.filled_by(4, id => looping_job("t{id}", 40, "read 0-4999")).join("")
+  expected = """
+    ticks to complete  without control  with control  speedup  times parked  ticks out  ticks held   size  measured
+    t0                      39,999,851       889,851   44.95x             0          0           0  5,000     1,600
+    t1                      39,999,901       889,951   44.95x             0          0           0  5,000     1,600
+    t2                      39,999,951     1,779,802   22.47x             0          0     889,851  5,000     1,600
+    t3                      40,000,001     1,779,902   22.47x             0          0     889,951  5,000     1,600
+
+    whole machine      without control  with control
+    mean completion         39,999,926     1,334,877
+    all done at tick        40,000,001     1,779,902
+    page faults                800,000        20,000
+    pages written out                0             0
+    processor busy                2.0%         44.9%
+
+    """
+
+  with_tool(() => {
+    expect run_command("--set size=5000", input: jobs) == CommandResult { stdout: expected }
+  })
+}
+
+test "the report has no columns for sizes unless some job has one" with scenarios {
+  opted_out = pair
+    .replace("job a", "job a size 0")
+    .replace("job b", "job b size 0")
+    .replace("job late", "job late size 0")
+  with_tool(() => {
+    expect run_command("--set size=2", input: opted_out) == CommandResult { stdout: pair_report }
+    expect run_command("--set size=0", input: "size 2\n{pair}")
+      == CommandResult { stdout: pair_report }
+  })
+}

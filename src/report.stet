@@ -24,15 +24,29 @@ fn job_table(workload: Workload, uncontrolled: Outcome, controlled: Outcome) -> 
     ],
   ]
 
+  has_sizes = workload.jobs.any(job => job.size(workload.settings) > 0)
+  if has_sizes { rows[0].append(["ticks held", "size", "measured"]) }
+
   for id, job in workload.jobs {
-    rows.push([
+    outcome = controlled.jobs[id]
+    var row: List<Text> = [
       job.name,
       before[id].with_commas(),
       after[id].with_commas(),
       "{(F64(before[id]) / F64(after[id])).to_fixed(2)}x",
-      controlled.jobs[id].times_parked.with_commas(),
-      controlled.jobs[id].ticks_parked.with_commas(),
-    ])
+      outcome.times_parked.with_commas(),
+      outcome.ticks_parked.with_commas(),
+    ]
+
+    if has_sizes {
+      row.append([
+        outcome.ticks_held.with_commas(),
+        job.size(workload.settings).with_commas(),
+        outcome.measured.with_commas(),
+      ])
+    }
+
+    rows.push(row)
   }
 
   labeled_numbers(rows)
