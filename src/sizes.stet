@@ -10,7 +10,8 @@ pub fn estimate(
   references: Int,
   settings: Settings,
 ) -> PageCount {
+  if counted >= size { return counted }
   window_references = i128(settings.sample) * settings.window
   has_lapsed = size <= window_references <= references
-  if has_lapsed { counted } else { max(size, counted) }
+  if has_lapsed { counted } else { size }
 }
