@@ -48,3 +48,16 @@ pub spec fn respects_stays(moves: [Move], stay: Int) -> Bool {
     }
   }
 }
+
+// No job is rotated out within `stay` ticks of its start.
+pub spec fn respects_starts(moves: [Move], stay: Int) -> Bool {
+  every later in 0..moves.size {
+    every earlier in 0..later {
+      if moves[earlier].action is :start
+          and moves[later].action is :rotate_out
+          and moves[earlier].job == moves[later].job {
+        moves[later].tick >= moves[earlier].tick + stay
+      }
+    }
+  }
+}

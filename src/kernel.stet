@@ -7,7 +7,7 @@ part kernel_rules
 
 import random
 import ./memory { Memory }
-import ./decisions { Move, Place, place_after, place_after_action, respects_stays }
+import ./decisions { Move, Place, place_after, place_after_action, respects_starts, respects_stays }
 import ./numbering { Numbering }
 import ./pages { JobId, PageCount, Reference, Ticks }
 import ./program { Cursor }
@@ -40,6 +40,11 @@ pub fn run(workload: Workload, control: Control) -> Outcome fails ClockOverflow 
   // In the whole run, no job is parked until the script's stay has passed since it returned.
   claim if succeeds {
     respects_stays(result.moves, workload.settings.minimum_stay())
+  }
+
+  // Nor is one rotated out until that long after it started from a hold.
+  claim if succeeds {
+    respects_starts(result.moves, workload.settings.minimum_stay())
   }
 
   // References are made in one place, which has to prove that their job is running.
@@ -189,12 +194,17 @@ fn Kernel.admit_arrivals(edit self, control: Control) {
   proved require @is_sound()
   claim @is_sound() and @no_arrival_is_due()
 
+  // The only moves are holds, each recorded with its tick, and without control there are none.
+  claim records_holds(old self, self)
+  claim if control is :off { @moves == old @moves }
+
   while @arrivals.first() is some(arrival) and arrival.tick <= @now {
-    invariant @is_sound()
+    invariant @is_sound() and records_holds(old self, self)
+    invariant if control is :off { @moves == old @moves }
 
     @arrivals.pop_front()
     edit task = @tasks[arrival.job]
-    if control is :on { task.size = arrival.size }
+    task.size = if control is :on { arrival.size } else { 0 }
     if @scheduler.admit(arrival.job, arrival.importance, task.size, @now) is some(hold) {
       @enter(arrival.job, :held(@now))
       @moves.push(hold)
@@ -261,7 +271,7 @@ fn Task.make_references(
   budget: Int,
   edit memory: Memory,
 ) -> (Int, Reference?) {
-  // A parked job makes no references.
+  // A held or parked job makes no references.
   proved require @place() is :running
   claim every anyone: JobId {
     memory.frames_held(anyone) == (old memory).frames_held(anyone)

@@ -7,6 +7,7 @@ spec fn Kernel.is_sound(self) -> Bool {
     and @will_fill_empty_machine()
     and @follows_settings()
     and @remembers_stays()
+    and @remembers_starts()
 }
 
 // The kernel has each job where the scheduler says that it is, and only a move keeps one out.
@@ -93,6 +94,12 @@ spec fn records_moves(before: Kernel, later: Kernel) -> Bool {
   }
 }
 
+spec fn records_holds(before: Kernel, later: Kernel) -> Bool {
+  before.moves.is_prefix_of(later.moves) and every at in before.moves.size..later.moves.size {
+    later.moves[at].action is :hold and later.moves[at].tick == later.now
+  }
+}
+
 // No stay has been cut short, and the scheduler knows of each one that's under way.
 spec fn Kernel.remembers_stays(self) -> Bool {
   respects_stays(@moves, @scheduler.stay) and every move in @moves {
@@ -101,6 +108,23 @@ spec fn Kernel.remembers_stays(self) -> Bool {
         or (@scheduler.running.get(move.job) is some(standing)
           and standing.last_move == :bring_back
           and standing.since == move.tick)
+    }
+  }
+}
+
+// No job was rotated out too soon after its start, and whenever one that was held is running, the
+// scheduler knows that it was let in.
+spec fn Kernel.remembers_starts(self) -> Bool {
+  respects_starts(@moves, @scheduler.stay) and every move in @moves {
+    if move.action is :start {
+      move.tick <= @now
+        and move.job < @tasks.size
+        and @tasks[move.job].activity is not :expected
+        and if @scheduler.running.get(move.job) is some(standing) {
+          standing.last_move is some(:start | :bring_back) and standing.since >= move.tick
+        } else {
+          true
+        }
     }
   }
 }

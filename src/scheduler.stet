@@ -34,6 +34,20 @@ pub fn Scheduler.admit(
   now: Ticks,
 ) -> Move? {
   require not @running.has(job) and not @waiting.has(job)
+
+  // A job is held just when it has a size, and would neither fit nor run alone.
+  claim if result is none { size == 0 or @fits_or_is_alone() }
+  claim if result is some(move) {
+    size > 0
+      and not @running.is_empty()
+      and move.demand + size > @memory
+      and move.demand == @running.values().sum(standing => standing.estimate)
+      and move.tick == now
+      and move.job == job
+      and move.action is :hold
+      and move.estimate == size
+  }
+
   claim @standing(job)
     == Standing { job, importance, since: now, estimate: size, last_move: result?.action }
   claim @place(job) == if result is none { Place.running } else { Place.held }
@@ -78,14 +92,18 @@ pub fn Scheduler.retire(edit self, job: JobId) {
 // Parks jobs until the rest fit, and then lets waiting jobs in by urgency. None of them overtakes
 // one that doesn't fit yet, or small jobs could keep a large one out.
 pub fn Scheduler.review(edit self, now: Ticks) -> List<Move> {
-  // A parked job returns only when its estimated pages fit, unless it would run alone.
-  claim if result.any(move => move.action is :bring_back) { @fits_or_is_alone() }
+  // A job starts or returns only when its estimated pages fit, unless it would run alone.
+  claim if result.any(move => move.action is :start | :bring_back) { @fits_or_is_alone() }
 
   // Each return starts a stay, and nothing happens to a job until its stay is over.
   claim returns_start_stays(self, result, now)
   claim keeps_stays(old self, self, now)
   claim respects_stays(result, @stay)
   claim every move in result { not (old self).is_staying(move.job, now) }
+
+  // Nobody is rotated out within a stay of being let in, even by a start.
+  claim dates_entries(old self, self, now)
+  claim every move in result { is_timely(move, old self, now) }
 
   // No job is lost or made up, and each keeps its estimate and importance, wherever it goes.
   claim keeps_jobs(old self, self)
@@ -106,10 +124,12 @@ pub fn Scheduler.review(edit self, now: Ticks) -> List<Move> {
   var moves = List<Move>()
   if @demand > @memory { @shed_load(now, edit moves) }
   while @most_urgent(now) is some(waiter) {
-    invariant if moves.any(move => move.action is :bring_back) { @fits_or_is_alone() }
+    invariant if moves.any(move => move.action is :start | :bring_back) { @fits_or_is_alone() }
     invariant returns_start_stays(self, moves, now) and keeps_stays(old self, self, now)
     invariant every move in moves { not (old self).is_staying(move.job, now) }
-    invariant keeps_jobs(old self, self)
+    invariant keeps_jobs(old self, self) and dates_entries(old self, self, now)
+    invariant every move in moves { is_timely(move, old self, now) }
+    invariant holds_nobody_new(old self, self)
     invariant every job: JobId {
       place_after(moves, job, (old self).place(job)) == @place(job)
     }
@@ -255,6 +275,10 @@ spec fn Scheduler.is_staying(self, job: JobId, now: Ticks) -> Bool {
     and now < standing.since + @stay
 }
 
+spec fn Scheduler.keeps_turn(self, standing: Standing, now: Ticks) -> Bool {
+  standing.last_move is some(:start | :bring_back) and now < standing.since + @stay
+}
+
 // The waiter doesn't fit beside the jobs that were let in less than a stay ago, or that it doesn't
 // outrank yet.
 spec fn Scheduler.is_kept_out(self, waiter: Standing, now: Ticks) -> Bool {
@@ -264,7 +288,7 @@ spec fn Scheduler.is_kept_out(self, waiter: Standing, now: Ticks) -> Bool {
 
 // Time ends both of these reasons, for every job.
 spec fn Scheduler.keeps_place(self, standing: Standing, waiter: Standing, now: Ticks) -> Bool {
-  (standing.last_move is some(:start | :bring_back) and now < standing.since + @stay)
+  @keeps_turn(standing, now)
     or waiter.importance * (now - waiter.since) * max(standing.estimate, 1)
       <= standing.importance * @stay * max(waiter.estimate, 1)
 }
@@ -285,6 +309,30 @@ spec fn returns_start_stays(after: Scheduler, moves: [Move], now: Ticks) -> Bool
   }
 }
 
+spec fn holds_nobody_new(before: Scheduler, after: Scheduler) -> Bool {
+  every job: JobId { after.place(job) is not :held or before.place(job) is :held }
+}
+
+// Each running job is as it was, or else is marked as let in at this tick.
+spec fn dates_entries(before: Scheduler, after: Scheduler, now: Ticks) -> Bool {
+  every job: JobId {
+    if after.running.get(job) is some(standing) and before.running.get(job) != standing {
+      standing.last_move is some(:start | :bring_back) and standing.since == now
+    }
+  }
+}
+
+// A review holds nobody, starts only the held, and rotates out only those whose turn is over.
+spec fn is_timely(move: Move, before: Scheduler, now: Ticks) -> Bool {
+  match move.action {
+    :hold => false
+    :start => before.place(move.job) is :held
+    :rotate_out =>
+      before.running.get(move.job) is some(standing) and not before.keeps_turn(standing, now)
+    :shed | :bring_back => true
+  }
+}
+
 // All that has happened is that some jobs were parked, and none of them during a stay.
 spec fn only_parks_fairly(
   before: Scheduler,
@@ -295,11 +343,17 @@ spec fn only_parks_fairly(
 ) -> Bool {
   keeps_stays(before, after, now)
     and keeps_jobs(before, after)
+    and holds_nobody_new(before, after)
+    and (every job: JobId {
+      not after.running.has(job) or after.running.get(job) == before.running.get(job)
+    })
     and after.demand <= before.demand
     and after.running.size <= before.running.size
     and moves_before.is_prefix_of(moves)
     and every at in moves_before.size..moves.size {
-      moves[at].action is :shed | :rotate_out and not before.is_staying(moves[at].job, now)
+      moves[at].action is :shed | :rotate_out
+        and not before.is_staying(moves[at].job, now)
+        and is_timely(moves[at], before, now)
     }
 }
 

@@ -10,6 +10,17 @@ pub fn estimate(
   references: Int,
   settings: Settings,
 ) -> PageCount {
+  // The size lapses at sample number `window`, unless it's above `sample` × `window`.
+  claim if references / settings.sample >= settings.window
+      and size <= settings.sample * settings.window {
+    result == counted
+  } else {
+    result == max(size, counted)
+  }
+
+  // An understated size never hides pages that a sample saw.
+  claim result >= counted
+
   if counted >= size { return counted }
   window_references = i128(settings.sample) * settings.window
   has_lapsed = size <= window_references <= references
