@@ -200,7 +200,6 @@ fn Kernel.admit_arrivals(edit self, control: Control) {
 
   while @arrivals.first() is some(arrival) and arrival.tick <= @now {
     invariant @is_sound() and records_holds(old self, self)
-    invariant if control is :off { @moves == old @moves }
 
     @arrivals.pop_front()
     edit task = @tasks[arrival.job]

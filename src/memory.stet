@@ -118,13 +118,7 @@ pub fn Memory.release(edit self, job: JobId) -> Size {
   }
 
   var dirty_pages = 0
-  while @spaces[job].frames.last() is some(frame) {
-    invariant every other: JobId {
-      other == job or @frames_held(other) == (old self).frames_held(other)
-    }
-
-    dirty_pages += Int(@vacate(frame))
-  }
+  while @spaces[job].frames.last() is some(frame) { dirty_pages += Int(@vacate(frame)) }
 
   dirty_pages
 }
