@@ -166,3 +166,14 @@ test "a job isn't starved by small jobs that keep arriving, sampled or not" {
   expect outcome.jobs[0].times_parked > 0
   expect outcome.jobs[0].finished_at < 40_000
 }
+
+test "a held job isn't starved by small jobs that keep fitting ahead of it" {
+  pages = each(10, 11)  // It fills the memory, or has to run alone.
+  stream = arrivals_until(60_000, references: each(10, 13), importance: each(1, 2))
+  settings = "memory 10; disk 10; sample 11; review 1; stay 600; size 1"
+  large = "job large arrives 1 size {pages}; repeat 3; read 0-{pages - 1}; end"
+
+  outcome = controlled("{settings}; {large}{stream}")
+  expect outcome.jobs[0].ticks_held > 0
+  expect outcome.jobs[0].finished_at < 40_000
+}

@@ -202,3 +202,29 @@ test "every long job gets its turns, whatever short jobs keep arriving" (
     }
   }
 }
+
+test "every held job starts and gets its turns, whatever sizes keep arriving" (
+  long: FewJobs,
+  short: FewJobs,
+) {
+  // The bound is the one above, since a held job waits in the same line.
+  stay = 3
+  longest_wait = 25 * long.size * (stay + 1)
+
+  var scheduler = Scheduler(10, stay), last_ran = List.filled(long.size, 0)
+  for job, (size, importance) in long { _ = scheduler.admit(job, importance, size, 0) }
+
+  for now in 0..2 * longest_wait {
+    // A short job that fits starts at once, ahead of all that wait.
+    newcomer = long.size + now
+    (size, importance) = short[now % short.size]
+    _ = scheduler.admit(newcomer, importance, size, now)
+    if now >= 2 { scheduler.retire(newcomer - 2) }
+
+    _ = scheduler.review(now)
+    for job in 0..long.size {
+      if scheduler.running.has(job) { last_ran[job] = now }
+      expect now - last_ran[job] <= longest_wait
+    }
+  }
+}

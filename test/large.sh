@@ -36,3 +36,24 @@ expect_line '^Worst is j1: pages used 2, largest estimate 0, faults 4\.$'
 
 sweeps 2 999999 2 | "$PROGRAM" --set memory=500000 > out
 expect_line '^Worst is j1: pages used 1,000,000, largest estimate 1,600, faults 2,000,000\.$'
+
+# With true sizes, these jobs run ten at a time and read each page once.
+sweeps 1000 99 100 | "$PROGRAM" --set memory=1000 --set size=100 --set stay=100000000 > out
+expect_line '^page faults +10,000,000 +100,000$'
+
+# With the largest size, every job but the first is held, and then runs alone.
+seq 10000 | awk '{ print "job j" $1; print "read 0" }' | "$PROGRAM" --set size=4294967295 > out
+expect_line '^j10000 .* 509,949 +4,294,967,295 +0$'
+
+# One long job and a stream of short ones, without sizes and with true ones.
+stream() {
+  printf 'job long size %s\nrepeat 3000\nread 0-249\nend\n' "$1"
+  for job in $(seq 0 299); do
+    printf 'job j%s arrives %s\nrepeat 50\nread 0-99\nend\n' "$job" $((job * 12000))
+  done
+}
+
+stream 0 | "$PROGRAM" > out
+expect_line '^mean completion +29,372 +3,029,274$'
+stream 250 | "$PROGRAM" --set size=100 > out
+expect_line '^mean completion +29,372 +213,970$'
