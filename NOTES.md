@@ -44,8 +44,8 @@ None.
   its stay, others are parked in its place, and if all are in their stays the machine pages until one ends.
   A job of importance 1,000 was parked for 50,000 ticks because one of importance 1 grew during its stay.
 - Today's speed is enough, both for crowds and since pages were renumbered. Time is quadratic in the jobs
-  that are present at once, and 10,000 with 10,000 references each take some 15 seconds. Renumbering made
-  sweeps take 10 to 40% longer, and random references up to 90%.
+  that are present at once, held ones too, and 10,000 with 10,000 references each take some 15 seconds.
+  Renumbering made sweeps take 10 to 40% longer, and random references up to 90%.
 - A parked job keeps its estimate, and faults its pages back in when it returns. That counts toward its stay.
 - Nobody is displaced unless that lets the waiting job in, and a light job is spared if a heavier one
   that has to leave anyway frees enough.

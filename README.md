@@ -27,7 +27,7 @@ processor busy                2.4%         86.4%
 ```
 A job's time runs from its arrival to its finish. Control doesn't help everyone: the thumbnail used
 to have the processor to itself, while the others queued for the disk. If jobs keep arriving at a busy
-machine, control can be far slower than none (see NOTES.md).
+machine, control can be far slower than none (see NOTES.md). Giving their sizes can help.
 
 `--moves` also lists each decision, and `--set` overrides one of the script's settings:
 ```
@@ -35,6 +35,47 @@ tmp/sitout examples/terrain.jobs --moves --set memory=192 --set stay=50000
 ```
 With no file, it reads standard input. It exits with 1 if the script can't be run, with 2 for a wrong
 option or a file that can't be read, and with 3 if the report can't be written.
+
+## Sizes
+A job with no size starts at once, so arrivals can swamp the machine before they're sampled. If you know
+roughly how many pages a job needs, say so on its line. These are the jobs of examples/sizes.jobs:
+```
+job dem size 200
+job slope size 100
+job thumb arrives 500 size 56
+```
+In 256 frames, slope doesn't fit beside dem, but thumb does. With `--moves`, the report begins:
+```
+  tick  job    move     its pages  running pages
+     0  slope  held           100     200 of 256
+33,258  slope  started        100     100 of 256
+
+ticks to complete  without control  with control  speedup  times parked  ticks out  ticks held  size  measured
+dem                         40,218        33,258    1.21x             0          0           0   200       200
+slope                       17,817        43,258    0.41x             0          0      33,258   100       100
+thumb                        9,434         6,634    1.42x             0          0           0    56        56
+```
+The last three columns appear if any job has a size. `measured` is the largest count that any of the job's
+samples gave, or 0 if it had none, so use it to correct the size. It can't exceed `sample` × `window`. A
+hold counts toward the completion time, but not toward `times parked` or `ticks out`.
+
+A size is from 0 to 4294967295 pages, may exceed `memory`, and is 0 for none. The setting `size` gives it
+for the jobs that don't. `--set size=N` overrides that setting, but never a job's own, even `size 0`.
+Sizes never change the run without control. With control:
+- A job's size is its estimate from its arrival. After a sample, its estimate is the larger of its size and
+  the count, until the size *lapses* at its sample number `window`. From that sample on, it's the count
+  alone. A size above `sample` × `window` never lapses, since no sample could confirm it.
+- An arriving job starts at once if its size fits beside the running jobs' estimates, or none is running,
+  even if others wait. Otherwise it's *held*, with no frames. Arrivals at one tick are judged in script
+  order, before a read that ends then and before any review. A hold prompts no review.
+- Held and parked jobs wait in one line, a held one from its arrival. When its turn comes, it *starts*. For
+  `stay` ticks it then can't be rotated out, but an overload may park it, so understating a size doesn't
+  buy a safe place.
+
+**A wrong size can cost time, and even true ones don't always beat the run without control.** With
+`size 57`, thumb is held and takes 36,125 ticks. And with the true sizes above, mean completion is 27,717
+with control and 22,490 without. They help most with a stream of arrivals: in the one in NOTES.md they cut
+it from 3,029,274 to 213,970, though it's 29,372 without control.
 
 ## The warning
 Control can't relieve thrashing that its estimates miss. If that seems to have happened, the report ends
@@ -49,8 +90,8 @@ all done 17 times sooner.
 
 Each job is judged by the run with control alone, with the settings in force after `--set`. Its *pages
 used* are the different pages that it referred to, and for random references those actually drawn. Its
-*largest estimate* is the largest that any of its samples gave, or 0 if it had none. It's counted if both
-of these are true:
+*largest estimate* is the largest count that any of its samples gave (0 if it had none), or its size if
+that's larger and never lapsed in the run. It's counted if both of these are true:
 - It *thrashed*: its faults minus its pages used, times `disk`, is more than its references. That is,
   reading pages back in took longer than its computing. Faults after a return count too.
 - Its estimate was *too low*: its largest estimate is below its pages used, and also below `memory`.
@@ -72,6 +113,9 @@ job slope importance 3         # Importance is 1 unless it's given.
 
 job shade arrives 5000         # A job arrives at tick 0 unless it says so.
   read 30000 among 0-79
+
+job relief size 40             # Size, importance and arrives may come in any order.
+  read 5000 among 0-39
 ```
 Each job has its own pages, with 32-bit numbers. Only the pages that it touches take real memory: a few
 bytes each if they're neighbors, or a few hundred if they're far apart.
@@ -84,48 +128,55 @@ bytes each if they're neighbors, or a few hundred if they're far apart.
 | `sample` | 200 | A job's own references between samples of its reference bits |
 | `window` | 8 | Samples for which a page counts as used lately, from 1 to 8 |
 | `review` | 2000 | Ticks after a review before a sample prompts the next |
-| `stay` | 8 × memory × disk | Ticks for which a job that has returned keeps its place |
+| `stay` | 8 × memory × disk | Ticks for which a job that has returned keeps its place, and one that was held isn't rotated out |
 | `seed` | 1 | For random references |
+| `size` | 0 | Pages, for the jobs that give no size of their own. 0 means none. |
 
-An estimate can't exceed `sample` × `window` pages, so **raise `sample` for large jobs**, until that
-product covers a pass over their pages. `stay` should be much longer than a job takes to page back in.
+A sample can't count more than `sample` × `window` pages, so **raise `sample` for large jobs**, until that
+product covers a pass over their pages, or give their sizes. `stay` should be much longer than a job takes
+to page back in.
 
 ## How it works
 The kernel has one round-robin processor, one paging disk, and a clock that replaces any job's pages.
 Every page has a byte of history, which a reference marks and each sample shifts. A job's estimate is
-the number of its pages whose history isn't zero.
+the number of its pages whose history isn't zero, or its size if that's larger and hasn't lapsed.
 
-A job's *weight* is its importance divided by its estimate, and a parked job's *urgency* is its weight
-times its time out. A job with no sample yet is weighed as one page. At a review, which a sample or a
-finished job prompts:
+A job's *weight* is its importance divided by its estimate, and a held or parked job's *urgency* is its
+weight times its time out. A job with no size and no sample yet is weighed as one page. At a review, which
+a sample or a finished job prompts:
 1. If the running jobs' estimates exceed the memory, the lightest are parked. A parked job gives up
    all its frames, and its dirty pages are written out.
-2. The most urgent parked job returns if it fits. If it doesn't, it may displace jobs whose weight
-   times `stay` is below its urgency. This repeats until one can't return.
+2. The most urgent waiting job starts or returns if it fits. If it doesn't, it may displace jobs whose
+   weight times `stay` is below its urgency. This repeats until one can't come in.
 
 So of two equal-sized jobs that can't share the machine, one that's three times as important stays in
 three times as long.
 
 It simulates about 200 million references a second in sweeps, half that at random, and 15 million if they
 all fault or are scattered over a large memory. A review looks at every job that's present, so a crowd of
-10,000 jobs with 10,000 references each takes some 15 seconds.
+10,000 jobs with 10,000 references each takes some 15 seconds, and 100,000 tiny jobs that are all held
+at once take about a minute.
 
 ## What's proved, and what's tested
 Proved of the scheduler, for any estimates that it's given:
-- If a review brings a job back, then at its end the running jobs' estimates fit in the memory, or that
-  job is alone. A job keeps its estimate and its importance while it's parked, and when it returns.
-- A review loses no job and makes none up, and no job is both running and parked. An arrival, a sample
+- An arriving job is held exactly when it has a size, and would neither fit nor run alone. Held or not,
+  its size is its estimate.
+- If a review starts a job or brings one back, then at its end the running jobs' estimates fit in the
+  memory, or that job is alone. A job keeps its estimate and its importance while it waits, and when it
+  comes in.
+- A review loses no job and makes none up, and no job is both running and waiting. An arrival, a sample
   or a finish changes no other job's place, estimate or stay.
-- A review leaves jobs parked only if one of them can't fit beside the jobs that are in a stay, or that
-  it doesn't outrank yet. So it never leaves the machine empty while a job is parked. That this one is
-  the most urgent is only tested.
+- A review leaves jobs waiting only if one of them can't fit beside the jobs that a review let in less
+  than a stay ago, or that it doesn't outrank yet. So it never leaves the machine empty while a job is
+  held or parked. That this one is the most urgent is only tested.
 
 Proved of the kernel, between the steps of any run (src/kernel_rules.stet):
 - It and its scheduler use the memory and the stay in the settings. Reading those from the script and
   `--set` is only tested.
-- No job is parked until a whole stay has passed since it returned. The run without control parks nobody.
+- No job is parked until a whole stay has passed since it returned, or rotated out until one has passed
+  since it started from a hold. The run without control holds and parks nobody.
 - It has each job where the scheduler says that it is, and records each move with its tick.
-- A parked job holds no frames and makes no references.
+- A held or parked job holds no frames and makes no references.
 - A running job is queued once for the processor or the disk, or its page is being read. In each turn on
   the processor, a job makes a reference or finishes. The processor idles only while every running job
   waits for a busy disk. The order within the queues is only tested.
@@ -139,6 +190,11 @@ Proved of the memory and the histories:
   the script's `window`, records each reference, samples on time and passes the count to the scheduler
   is only tested.
 
+Proved of sizes, for any count that a sample gives: the estimate is the larger of the size and the count
+until the size lapses by the rule above, and then the count. That the kernel applies this to the script's
+sizes is only tested. So are `ticks held` and `measured`, that an overload can park a job that has just
+started, and that sizes change no time or count without control.
+
 Proved of the warning, for any figures that it's given:
 - There is one exactly when some job meets the rule above, and it has the right count and the right worst
   job. That the figures are those of the run with control, and how they're printed, is only tested.
@@ -147,15 +203,16 @@ Proved of the warning, for any figures that it's given:
 
 The proofs don't show that a run ends, that it never panics, or that control makes anything faster. They
 rely on these checks, which are made as it runs: a page is loaded only if it's absent and evicted only if
-it's resident, a job that arrives is new to the scheduler, and a job that's chosen to leave is running.
+it's resident, a job that arrives is new to the scheduler, a job that's chosen to leave is running, and
+one that's chosen to come in is waiting.
 
 Also only tested: when reviews happen, that an overload is relieved, who is parked and that no more are
 than it takes, that the scheduler gets the script's importance, that a fault brings its page in, which
 page is evicted, that both runs make the same references, the timing, the script reader, the report, and
-how much real memory a run takes. On generated workloads, with and without a stream of arrivals, every
-time, count and decision has to match a plain tick-by-tick model (src/model.tests). On those without a
-stream, so does the warning's text.
+how much real memory a run takes. On generated workloads, with and without sizes and a stream of
+arrivals, every time, count and decision has to match a plain tick-by-tick model (src/model.tests). On
+those without a stream, so does the warning's text.
 
-Starvation is only tested too. On generated mixes, each long job has to get a turn within a fixed time
-while short jobs keep arriving. That holds only while the machine keeps up with them. If a backlog keeps
-growing, a light job can be out until the arrivals stop (see NOTES.md).
+Starvation is only tested too. On generated mixes, each long job, held or parked, has to get a turn within
+a fixed time while short jobs keep arriving. That holds only while the machine keeps up with them. If a
+backlog keeps growing, a light job can be out until the arrivals stop (see NOTES.md).

@@ -1,7 +1,10 @@
 #!/bin/sh
-# The report that README.md shows is the one that the built program prints.
+# The reports that README.md shows are the ones that the built program prints.
 set -e
 
 project=$(dirname "$0")/..
 "$PROGRAM" "$project/examples/terrain.jobs" > out
-sed -n '/^ticks to complete/,/^processor busy/p' "$project/README.md" | diff - out
+sed -n '/^ticks to complete/,$p; /^processor busy/q' "$project/README.md" | diff - out
+
+"$PROGRAM" "$project/examples/sizes.jobs" --moves | sed '/^thumb /q' > out
+sed -n '/^  tick  job/,/^thumb /p' "$project/README.md" | diff - out
