@@ -1,7 +1,11 @@
 # Notes
 
 ## Open questions about the spec
-None.
+- Should patience cut a stay short? Its ticket says that an overdue job comes in at the next review, but
+  doesn't name rules 2 and 11, which protect a job that has just returned or started. Those rules win for
+  now. So an overdue job that doesn't fit beside the jobs in their stays waits for a later review, nobody
+  is rotated out for it meanwhile, and nobody in the line passes it, not even another overdue job. A wait
+  can thus outlast `patience` by a stay, and by more if other overdue jobs are ahead.
 
 ## Rules that must always hold
 1. A parked job returns only when its estimated pages fit, unless it would run alone.
@@ -19,17 +23,21 @@ None.
     references and holds no frames.
 11. A held job isn't rotated out for `stay` ticks after it starts, though an overload may park it.
 12. Sizes never change the run without control, and where no job has one, the report doesn't mention them.
+13. Importance never keeps an overdue job out, and no job that isn't overdue comes in from the line ahead
+    of one that is.
+14. Patience never changes the run without control, and with patience 0 no job is ever overdue.
 
 ## Other rules
 - A job "fits" if its estimate plus the running jobs' estimates is at most the memory. Free frames don't
   come into it, since a busy machine has none.
 - A new job with no size starts at once, even in a backlog, and it has no minimum stay. Until its first
   sample it takes up no room, and is weighed as one page. In that time it's parked only for a job that
-  outranks it and has to run alone, which a stream of short jobs would otherwise keep out.
-- So a stream of such jobs can outrun the machine, and a light job may then be out until the arrivals stop.
-  Control can itself start such a backlog, since returns fill the memory that the next arrival needs. With
-  one job of 3,000 sweeps over 250 pages, and 300 jobs of 50 sweeps over 100 that arrive 12,000 ticks
-  apart, mean completion is 29,372 without control and 3,029,274 with it, or 213,970 with true sizes.
+  has to run alone, and that outranks it or is overdue. A stream of short jobs would otherwise keep that out.
+- So a stream of such jobs can outrun the machine, and with no patience a light job may then be out until
+  the arrivals stop. Control can itself start such a backlog, since returns fill the memory that the next
+  arrival needs. With one job of 3,000 sweeps over 250 pages, and 300 jobs of 50 sweeps over 100 that
+  arrive 12,000 ticks apart, mean completion is 29,372 without control and 3,029,274 with it, or 213,970
+  with true sizes.
 - A job with a size that starts at once has no stay either, so a review at that very tick may park it.
 - A job that finishes by computing, at the tick when another arrives, has left before that one is judged.
   One that finishes with a read at that tick still takes up room.
@@ -37,9 +45,10 @@ None.
   warning is there for the jobs that this misses. Four jobs that sweep 5,000 pages in 10,000 frames thrash
   with nobody parked, where `sample 1250` makes them 35 times faster. But a longer interval finds an
   overload later: 2,000 jobs of 100 pages in 100,000 frames are 23 times slower with `sample 12500`.
-- A waiting job that fits doesn't overtake the most urgent one, so small jobs can't keep a large one out.
-  A job of 250 pages may wait millions of ticks to outrank one of 10 pages and importance 1,000, and a job
-  of 150 that's behind it waits as long, with 246 of 256 frames free.
+- A waiting job that fits doesn't overtake the first in line, so small jobs can't keep a large one out.
+  With no patience, a job of 250 pages may wait millions of ticks to outrank one of 10 pages and importance
+  1,000, and a job of 150 that's behind it waits as long, with 246 of 256 frames free.
+- An arrival that fits, or has no size, starts at once even if a job is overdue, since it was never in line.
 - The stay after a return wins over an overload, and over importance. If a job outgrows the memory during
   its stay, others are parked in its place, and if all are in their stays the machine pages until one ends.
   A job of importance 1,000 was parked for 50,000 ticks because one of importance 1 grew during its stay.
