@@ -15,7 +15,8 @@ import ./workload { Settings }
 data Options {
   file: cli.File?,  // the script, or else standard input
   moves: Bool,      // also list when each job was held, started, parked and brought back
-  set: List<Text>,  // override memory, disk, slice, sample, window, review, stay, seed or size
+  // override memory, disk, slice, sample, window, review, stay, seed, size or patience
+  set: List<Text>,
 }
 
 Options is cli.Cli { file as "FILE", set as "--set NAME=VALUE" }

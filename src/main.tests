@@ -532,3 +532,16 @@ test "the report has no columns for sizes unless some job has one" with scenario
       == CommandResult { stdout: pair_report }
   })
 }
+
+test "a bad patience is refused" with scenarios {
+  with_tool(() => {
+    expect run_command("", input: "memory 10\npatience -1\njob a\n  read 0\n")
+      == refusal(1, "line 2: expected 0 or more, but found '-1'")
+    expect run_command("--set patience=soon", input: "job a\n  read 0\n")
+      == refusal(2, "--set: expected a 64-bit whole number, but found 'soon'")
+  })
+}
+
+test "--help lists patience" with scenarios {
+  with_tool(() => { expect run_command("--help").stdout.contains("patience") })
+}

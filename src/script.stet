@@ -33,6 +33,7 @@ pub fn apply_setting(edit settings: Settings, name: Str, value: Str) fails Probl
     "stay" => settings.stay = positive(value)
     "seed" => settings.seed = number(value)
     "size" => settings.size = job_size(value)
+    "patience" => settings.patience = ticks(value)
     else => fail Problem { message: "there's no setting called '{name}'" }
   }
 }
@@ -85,9 +86,7 @@ fn Parser.open_job(edit self, line: Int, words: [Str]) {
       ["importance", value] => {
         job.importance = Importance.of(number(value)) else fail expected("1 to 4294967295", value)
       }
-      ["arrives", value] => {
-        job.arrives = Ticks.of(number(value)) else fail expected("0 or more", value)
-      }
+      ["arrives", value] => job.arrives = ticks(value)
       ["size", value] => job.own_size = job_size(value)
       else => fail expected("'size N', 'importance N' or 'arrives TICK'", pair.join(" "))
     }
@@ -149,6 +148,8 @@ fn page(digits: Str) -> Page? { u32.of(try digits.to_u64()) }
 fn positive(word: Str) -> Positive {
   Positive.of(number(word)) else fail expected("1 or more", word)
 }
+
+fn ticks(word: Str) -> Ticks { Ticks.of(number(word)) else fail expected("0 or more", word) }
 
 fn job_size(word: Str) -> JobSize {
   JobSize.of(number(word)) else fail expected("0 to 4294967295", word)

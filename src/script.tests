@@ -93,6 +93,19 @@ test "a bad or repeated size is reported with its line" {
   expect complaint("job a size 0 size 0") == "1: 'size' is already set"
 }
 
+test "patience is 0 unless it's given, and may be any number of ticks" {
+  expect parse("").settings.patience == 0
+  patience = each(0, 1, Int.max_value())
+  expect parse("patience {patience}").settings == Settings { patience }
+}
+
+test "a bad or repeated patience is reported with its line" {
+  expect complaint("patience -1") == "1: expected 0 or more, but found '-1'"
+  bad = each("soon", "9223372036854775808")
+  expect complaint("patience {bad}") == "1: expected a 64-bit whole number, but found '{bad}'"
+  expect complaint("patience 0\npatience 0") == "2: 'patience' is already set"
+}
+
 test "a mistake in a step is reported with its line" {
   expect complaint("job a\nrepeat 2\nread 0") == "2: this repeat has no end"
   expect complaint("job a\nread 0\nend") == "3: there's no repeat to end"

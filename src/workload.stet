@@ -15,6 +15,7 @@ pub data Settings {
   stay: Positive? = none,   // ticks for which a job that has returned keeps its place
   seed: Int = 1,            // for random references
   size: JobSize = 0,        // for the jobs that give none of their own
+  patience: Ticks = 0,      // the wait after which a job is overdue, or 0 for no limit
 }
 
 // A job pages itself back in after each return, so a stay is wasted unless it's much longer than
