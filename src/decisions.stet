@@ -6,7 +6,7 @@ pub type Action =
   | hold        // kept out on arrival, because its size doesn't fit
   | start       // let in after a hold
   | shed        // parked because the running jobs need more than the memory
-  | rotate_out  // parked to give a more urgent job its turn
+  | rotate_out  // parked to give a more urgent or an overdue job its turn
   | bring_back
 
 // A decision for the kernel to carry out. `demand` is the running jobs' pages after it.

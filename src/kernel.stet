@@ -150,7 +150,7 @@ fn Kernel.new(workload: Workload) -> Kernel {
   Kernel {
     settings,
     memory: Memory(settings.memory, jobs.size),
-    scheduler: Scheduler(settings.memory, settings.minimum_stay()),
+    scheduler: Scheduler(settings.memory, settings.minimum_stay(), settings.patience),
     tasks,
     arrivals: Deque.of(arrivals),
   }

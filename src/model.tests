@@ -227,12 +227,14 @@ fn Model.review(edit self) {
   for id in @fewest_to_park(sheddable, 0) { @park(id, :shed) }
 
   loop {
-    next = (@jobs_in(:at_door) + @jobs_in(:parked)).min_by(
-      id => (-@urgency(id, @now - @jobs[id].since), @jobs[id].since, id)
-    ) else return
+    line = @jobs_in(:at_door) + @jobs_in(:parked)
+    overdue = line.filter(id => 0 < @settings.patience <= @now - @jobs[id].since)
+    most_urgent =
+      line.min_by(id => (-@urgency(id, @now - @jobs[id].since), @jobs[id].since, id)) else return
+    next = overdue.max_by(id => (@now - @jobs[id].since, -id)) else most_urgent
     estimate = @jobs[next].estimate
     urgency = @urgency(next, @now - @jobs[next].since)
-    outranked = @parkable().filter(id => urgency > @urgency(id, @stay))
+    outranked = @parkable().filter(id => overdue.has(next) or urgency > @urgency(id, @stay))
     leavers = @fewest_to_park(outranked.filter(id => @now >= @jobs[id].keeps_turn_until), estimate)
     stayers = @jobs_in(:inside).filter(id => not leavers.has(id))
     if not stayers.is_empty() and @pages(stayers) + estimate > @settings.memory { return }
@@ -428,6 +430,50 @@ test "it matches on fixed workloads with sizes, which make every kind of move of
 
 test "sizes never change the run without control" (seed: Int) {
   expect kernel.run(drawn_with_sizes(seed).0, :off) == kernel.run(drawn_workload(seed).0, :off)
+}
+
+// Makes some jobs far more important, so that patience has something to overrule.
+fn drawn_with_patience(seed: Int, is_stream: Bool = false) -> (Workload, List<List<Reference>>) {
+  var (workload, references) = drawn_with_sizes(seed, is_stream)
+  var rng = random.stream(seed, workload.jobs.size + 1)
+  workload.settings.patience = rng.between(1, if rng.chance(0.5) { 10 } else { 200 })
+  for edit job in workload.jobs {
+    if rng.chance(0.3) { job.importance = 1000 }
+  }
+
+  (workload, references)
+}
+
+fn Workload.with_patience(self, patience: Int) -> Workload {
+  Workload { ..self, settings: Settings { ..@settings, patience } }
+}
+
+test "it matches with patience" (seed: Int, is_stream: Bool) {
+  (workload, references) = drawn_with_patience(seed, is_stream)
+  expect kernel.run(workload, :on) == modeled(workload, references, :on)
+}
+
+test "it matches on fixed workloads with patience, which often changes the moves" {
+  var changed = 0
+  for seed in 0..300 {
+    (workload, references) = drawn_with_patience(seed)
+    outcome = kernel.run(workload, :on)
+    expect outcome == modeled(workload, references, :on)
+    changed += Int(outcome.moves != kernel.run(workload.with_patience(0), :on).moves)
+  }
+
+  expect changed > 100
+}
+
+test "patience never changes the run without control" (seed: Int, is_stream: Bool) {
+  (workload, _) = drawn_with_patience(seed, is_stream)
+  expect kernel.run(workload, :off) == kernel.run(workload.with_patience(0), :off)
+}
+
+test "the longest patience is the same as none" (seed: Int) {
+  (workload, _) = drawn_with_patience(seed)
+  expect kernel.run(workload.with_patience(Int.max_value()), :on)
+    == kernel.run(workload.with_patience(0), :on)
 }
 
 // The lines that should follow the report's tables, from the model's own run with control.

@@ -32,6 +32,9 @@ pub fn returns_before(a: Standing, b: Standing, now: Ticks) -> Bool {
     < (scaled_urgency(a, now - a.since, b), b.since, b.job)
 }
 
+// The order of overdue jobs. Of two that have waited equally long, the earlier job goes first.
+pub fn has_waited_longer(a: Standing, b: Standing) -> Bool { (a.since, a.job) < (b.since, b.job) }
+
 // A running job defends its place with the urgency that it would have after one stay out.
 pub fn outranks(parked: Standing, running: Standing, now: Ticks, stay: Ticks) -> Bool {
   claim result

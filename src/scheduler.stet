@@ -7,6 +7,7 @@ import ./workload { Importance, JobSize }
 pub type Scheduler {
   pub readonly memory: Positive,
   pub readonly stay: Positive,
+  pub readonly patience: Ticks,  // 0 for no limit
   pub readonly running: Map<JobId, Standing> = Map(),
   pub readonly waiting: Map<JobId, Standing> = Map(),  // the held and the parked
   demand: Int = 0,
@@ -17,11 +18,11 @@ pub type Scheduler {
   claim every job, standing in @waiting { standing.job == job and not @running.has(job) }
   claim every method { @memory == old @memory and @stay == old @stay }
 
-pub fn Scheduler.new(memory: Positive, stay: Positive) -> Scheduler {
+pub fn Scheduler.new(memory: Positive, stay: Positive, patience: Ticks = 0) -> Scheduler {
   claim result.memory == memory and result.stay == stay
   claim result.running.is_empty() and result.waiting.is_empty()
 
-  Scheduler { memory, stay }
+  Scheduler { memory, stay, patience }
 }
 
 // Starts a new job, or else returns the move that holds it. One with no size always starts, since
@@ -89,8 +90,9 @@ pub fn Scheduler.retire(edit self, job: JobId) {
   }
 }
 
-// Parks jobs until the rest fit, and then lets waiting jobs in by urgency. None of them overtakes
-// one that doesn't fit yet, or small jobs could keep a large one out.
+// Parks jobs until the rest fit, and then lets waiting jobs in: the overdue by their waits, and the
+// others by urgency. None of them overtakes one that doesn't fit yet, or small jobs could keep a
+// large one out.
 pub fn Scheduler.review(edit self, now: Ticks) -> List<Move> {
   // A job starts or returns only when its estimated pages fit, unless it would run alone.
   claim if result.any(move => move.action is :start | :bring_back) { @fits_or_is_alone() }
@@ -123,7 +125,7 @@ pub fn Scheduler.review(edit self, now: Ticks) -> List<Move> {
 
   var moves = List<Move>()
   if @demand > @memory { @shed_load(now, edit moves) }
-  while @most_urgent(now) is some(waiter) {
+  while @next_in_line(now) is some(waiter) {
     invariant if moves.any(move => move.action is :start | :bring_back) { @fits_or_is_alone() }
     invariant returns_start_stays(self, moves, now) and keeps_stays(old self, self, now)
     invariant every move in moves { not (old self).is_staying(move.job, now) }
@@ -168,14 +170,17 @@ fn Scheduler.shed_load(edit self, now: Ticks, edit moves: List<Move>) {
   }
 }
 
-// Parks jobs that the waiter outranks, but only if that's enough to let it in.
+// Parks jobs that the waiter outranks, or any if it's overdue, but only if that's enough to let it
+// in. Even an overdue job can't cut a stay short.
 fn Scheduler.make_room_for(edit self, waiter: Standing, now: Ticks, edit moves: List<Move>) {
   claim only_parks_fairly(old self, self, old moves, moves, now)
   claim records_moves(old self, self, old moves, moves, now)
   claim @has_room_for(waiter) or (@is_kept_out(waiter, now) and identical(@waiting, old @waiting))
 
+  is_overdue = @is_overdue(waiter, now)
   candidates = @running.values().filter(standing => {
-    @may_rotate_out(standing, now) and priority.outranks(waiter, standing, now, @stay)
+    @may_rotate_out(standing, now)
+      and (is_overdue or priority.outranks(waiter, standing, now, @stay))
   })
 
   needed = @demand + waiter.estimate - @memory
@@ -205,7 +210,24 @@ fn Scheduler.has_room_for(self, waiter: Standing) -> Bool {
   @running.is_empty() or @demand + waiter.estimate <= @memory
 }
 
-// The waiting job that's next in line.
+fn Scheduler.is_overdue(self, waiter: Standing, now: Ticks) -> Bool {
+  @patience > 0 and now - waiter.since >= @patience
+}
+
+fn Scheduler.next_in_line(self, now: Ticks) -> Standing? {
+  @longest_overdue(now) else @most_urgent(now)
+}
+
+fn Scheduler.longest_overdue(self, now: Ticks) -> Standing? {
+  if @patience == 0 { return none }  // This saves a search of the line.
+  first = try priority.find_first(@waiting.size, (a, b) => {
+    priority.has_waited_longer(@waiting.value_at(a), @waiting.value_at(b))
+  })
+
+  waiter = @waiting.value_at(first)
+  if @is_overdue(waiter, now) { waiter } else { none }
+}
+
 fn Scheduler.most_urgent(self, now: Ticks) -> Standing? {
   claim if result is some(waiter) {
     @waiting.get(waiter.job) == waiter

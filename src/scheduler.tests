@@ -1,6 +1,6 @@
 // 100 frames and a stay of 50, with a job for each (estimate, importance), all started at tick 0.
-fn scheduler_with(jobs: [(PageCount, Importance)]) -> Scheduler {
-  var scheduler = Scheduler(100, 50)
+fn scheduler_with(jobs: [(PageCount, Importance)], patience: Ticks = 0) -> Scheduler {
+  var scheduler = Scheduler(100, 50, patience)
   for job, (estimate, importance) in jobs {
     expect scheduler.admit(job, importance, size: 0, now: 0) is none
     scheduler.set_estimate(job, estimate)
@@ -168,6 +168,66 @@ test "for a stay after its start, a job can be parked by an overload but not rot
   expect scheduler.decisions(12) == "bring_back 1"
 }
 
+test "a job is overdue once its present wait has lasted the patience" {
+  var scheduler = scheduler_with([(60, 1000), (60, 1)], patience: 70)
+  expect scheduler.decisions(10) == "shed 1"
+  expect scheduler.decisions(79) == ""
+  expect scheduler.decisions(80) == "rotate_out 0, bring_back 1"
+  expect scheduler.decisions(130) == "rotate_out 1, bring_back 0"
+  expect scheduler.decisions(199) == ""
+  expect scheduler.decisions(200) == "rotate_out 0, bring_back 1"
+}
+
+test "an overload is dealt with first, then the overdue by their waits, and then the others" {
+  var scheduler = scheduler_with([(100, 1000)], patience: 20)
+  expect scheduler.holds(5, size: 10, now: 0)
+  expect scheduler.holds(4, size: 10, now: 1, importance: 9)
+  expect scheduler.holds(3, size: 10, now: 1)
+  expect scheduler.holds(2, size: 10, now: 2, importance: 99)
+  expect not scheduler.holds(1, size: 0, now: 2, importance: 1000)
+  scheduler.set_estimate(1, 10)
+  expect scheduler.decisions(21) == "shed 0, start 5, start 3, start 4, start 2"
+}
+
+test "an overdue job waits for a stay to end, and nobody leaves for it in vain or passes it" {
+  var scheduler = scheduler_with([(60, 1), (20, 1000), (100, 9)], patience: 5)
+  expect scheduler.decisions(0) == "shed 2"
+  expect scheduler.decisions(5) == "rotate_out 0, rotate_out 1, bring_back 2"
+  scheduler.set_estimate(2, 45)
+  expect not scheduler.holds(3, size: 10, now: 6)
+
+  // Job 1 would fit, and is the more urgent, but job 0 is ahead of it once they're overdue.
+  expect scheduler.decisions(10) == ""
+  expect scheduler.decisions(54) == ""
+  expect scheduler.decisions(55) == "rotate_out 2, bring_back 0, bring_back 1"
+}
+
+test "an overdue job doesn't rotate out one that has just started, even in the same review" {
+  var scheduler = scheduler_with([(60, 1000)], patience: 5)
+  expect scheduler.holds(1, size: 60, now: 0)
+  expect scheduler.holds(2, size: 60, now: 0)
+  expect scheduler.decisions(5) == "rotate_out 0, start 1"
+  expect scheduler.decisions(54) == ""
+  expect scheduler.decisions(55) == "rotate_out 1, start 2"
+}
+
+test "a heavier job leaves for an overdue one in place of a light one that's in its stay" {
+  var scheduler = scheduler_with([(50, 1000), (60, 1)], patience: 5)
+  expect scheduler.decisions(0) == "shed 1"
+  scheduler.set_estimate(0, 40)
+  expect scheduler.decisions(1) == "bring_back 1"
+  expect scheduler.holds(2, size: 40, now: 1)
+  expect scheduler.decisions(6) == "rotate_out 0, start 2"
+}
+
+test "a job with no sample makes way for an overdue one only if that has to run alone" {
+  var scheduler = scheduler_with([(10, 9000), (0, 1)], patience: 5)
+  var alone = copy scheduler
+  expect scheduler.holds(2, size: 100, now: 0) and alone.holds(2, size: 101, now: 0)
+  expect scheduler.decisions(5) == "rotate_out 0, start 2"
+  expect alone.decisions(5) == "rotate_out 1, rotate_out 0, start 2"
+}
+
 type FewPages = Int where 0 <= it <= 12
 type LowImportance = Int where 1 <= it <= 2
 type FewJobs = List<(FewPages, LowImportance)> where 1 <= it.size <= 4
@@ -226,5 +286,31 @@ test "every held job starts and gets its turns, whatever sizes keep arriving" (
       if scheduler.running.has(job) { last_ran[job] = now }
       expect now - last_ran[job] <= longest_wait
     }
+  }
+}
+
+type FewTicks = Int where 1 <= it <= 12
+type AnyJobs = List<(FewPages, Importance)> where 1 <= it.size <= 4
+
+test "whatever the importance, no wait outlasts the patience by more than a stay for each job" (
+  long: AnyJobs,
+  short: AnyJobs,
+  patience: FewTicks,
+  stay: FewTicks,
+) {
+  // There's a review at every tick. The short jobs that are ahead soon leave by themselves.
+  longest_wait = patience + long.size * stay + 2
+
+  var scheduler = Scheduler(10, stay, patience)
+  for job, (size, importance) in long { _ = scheduler.admit(job, importance, size, 0) }
+
+  for now in 0..3 * longest_wait {
+    newcomer = long.size + now
+    (size, importance) = short[now % short.size]
+    _ = scheduler.admit(newcomer, importance, size, now)
+    if now >= 2 { scheduler.retire(newcomer - 2) }
+
+    _ = scheduler.review(now)
+    expect scheduler.waiting.all((_, waiter) => now - waiter.since <= longest_wait)
   }
 }
