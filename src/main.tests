@@ -545,3 +545,206 @@ test "a bad patience is refused" with scenarios {
 test "--help lists patience" with scenarios {
   with_tool(() => { expect run_command("--help").stdout.contains("patience") })
 }
+
+test "patience caps the wait beside a far more important job" with scenarios {
+  jobs = looping_job("watch importance 1000", 500000, "read 0-9")
+    + looping_job("mosaic", 1000, "read 0-249")
+  expected = """
+       tick  job     move         its pages  running pages
+     40,512  mosaic  parked             250      10 of 256
+    240,512  watch   rotated out         10       0 of 256
+    240,512  mosaic  returned           250     250 of 256
+    343,411  mosaic  rotated out        250       0 of 256
+    343,411  watch   returned            10      10 of 256
+    543,511  watch   rotated out         10       0 of 256
+    543,511  mosaic  returned           250     250 of 256
+    646,411  mosaic  rotated out        250       0 of 256
+    646,411  watch   returned            10      10 of 256
+    846,511  watch   rotated out         10       0 of 256
+    846,511  mosaic  returned           250     250 of 256
+    927,811  watch   returned            10      10 of 256
+
+    ticks to complete  without control  with control  speedup  times parked  ticks out
+    watch                    5,051,930     5,290,911    0.95x             3    287,099
+    mosaic                   5,252,111       927,811    5.66x             3    600,200
+
+    whole machine      without control  with control
+    mean completion          5,152,021     3,109,361
+    all done at tick         5,252,111     5,290,911
+    page faults                 50,043         1,201
+    pages written out                0             0
+    processor busy              100.0%         99.2%
+
+    """
+
+  with_tool(() => {
+    expect run_command("--moves --set patience=200000", input: jobs)
+      == CommandResult { stdout: expected }
+  })
+}
+
+test "a held job can be overdue, unless --set takes the limit away" with scenarios {
+  jobs = "memory 10\ndisk 1\nsample 4\nwindow 2\nreview 1\nstay 20\npatience 40\n"
+    + looping_job("a importance 1000 size 4", 30, "read 0-3")
+    + looping_job("b size 8", 2, "read 0-7")
+  limited = """
+    tick  job  move         its pages  running pages
+       0  b    held                 8        4 of 10
+      40  a    rotated out          4        0 of 10
+      40  b    started              8        8 of 10
+      60  b    rotated out          8        0 of 10
+      60  a    returned             4        4 of 10
+     100  a    rotated out          4        0 of 10
+     100  b    returned             8        8 of 10
+     108  a    returned             4        4 of 10
+
+    ticks to complete  without control  with control  speedup  times parked  ticks out  ticks held  size  measured
+    a                              125           160    0.78x             2         28           0     4         4
+    b                              139           108    1.29x             1         40          40     8         8
+
+    whole machine      without control  with control
+    mean completion                132           134
+    all done at tick               139           160
+    page faults                     12            24
+    pages written out                0             0
+    processor busy               97.8%         85.0%
+
+    """
+
+  unlimited = """
+    tick  job  move     its pages  running pages
+       0  b    held             8        4 of 10
+     124  b    started          8        8 of 10
+
+    ticks to complete  without control  with control  speedup  times parked  ticks out  ticks held  size  measured
+    a                              125           124    1.01x             0          0           0     4         4
+    b                              139           148    0.94x             0          0         124     8         8
+
+    whole machine      without control  with control
+    mean completion                132           136
+    all done at tick               139           148
+    page faults                     12            12
+    pages written out                0             0
+    processor busy               97.8%         91.9%
+
+    """
+
+  with_tool(() => {
+    expect run_command("--moves", input: jobs) == CommandResult { stdout: limited }
+    expect run_command("--moves --set patience=0", input: jobs)
+      == CommandResult { stdout: unlimited }
+  })
+}
+
+test "overdue jobs go first at the next review, the longest wait first" with scenarios {
+  jobs = "memory 10\ndisk 1\nsample 4\nwindow 2\nreview 1000\nstay 20\npatience 30\n"
+    + looping_job("first size 8", 5, "read 0-7")
+    + looping_job("vip importance 100 size 8 arrives 45", 1, "read 0-7")
+    + looping_job("late importance 5 size 4 arrives 10", 2, "read 0-3")
+    + looping_job("x size 3 arrives 3", 1, "read 0-2")
+    + looping_job("y size 3 importance 9 arrives 3", 1, "read 0-2")
+  expected = """
+    tick  job   move     its pages  running pages
+       3  x     held             3        8 of 10
+       3  y     held             3        8 of 10
+      10  late  held             4        8 of 10
+      45  vip   held             8        8 of 10
+      48  x     started          3        3 of 10
+      48  y     started          3        6 of 10
+      48  late  started          4       10 of 10
+      64  vip   started          8        8 of 10
+
+    ticks to complete  without control  with control  speedup  times parked  ticks out  ticks held  size  measured
+    first                           57            48    1.19x             0          0           0     8         8
+    vip                             28            35    0.80x             0          0          19     8         8
+    late                            13            54    0.24x             0          0          38     4         4
+    x                                8            53    0.15x             0          0          45     3         0
+    y                                9            54    0.17x             0          0          45     3         0
+
+    whole machine      without control  with control
+    mean completion                 23            49
+    all done at tick                73            80
+    page faults                     28            26
+    pages written out                0             0
+    processor busy               84.9%         77.5%
+
+    """
+
+  with_tool(() => {
+    expect run_command("--moves", input: jobs) == CommandResult { stdout: expected }
+  })
+}
+
+test "a light job is spared if a heavier one frees enough for the overdue" with scenarios {
+  jobs = "memory 10\ndisk 1\nsample 4\nwindow 2\nreview 1\nstay 20\npatience 60\n"
+    + looping_job("tiny importance 100 size 1", 60, "read 0")
+    + looping_job("mid importance 800 size 4", 20, "read 0-3")
+    + looping_job("top importance 2000 size 4", 20, "read 0-3")
+    + looping_job("b size 5", 2, "read 0-4")
+  expected = """
+    tick  job  move         its pages  running pages
+       0  b    held                 5        9 of 10
+      62  mid  rotated out          4        4 of 10
+      62  b    started              5        9 of 10
+      84  b    rotated out          5        4 of 10
+      84  mid  returned             4        8 of 10
+     144  b    returned             5        9 of 10
+
+    ticks to complete  without control  with control  speedup  times parked  ticks out  ticks held  size  measured
+    tiny                            63            62    1.02x             0          0           0     1         1
+    mid                            161           227    0.71x             1         22           0     4         4
+    top                            230           144    1.60x             0          0           0     4         4
+    b                               91           231    0.39x             1         60          62     5         5
+
+    whole machine      without control  with control
+    mean completion                136           166
+    all done at tick               230           231
+    page faults                     33            18
+    pages written out                0             0
+    processor busy              100.0%         99.6%
+
+    """
+
+  with_tool(() => {
+    expect run_command("--moves", input: jobs) == CommandResult { stdout: expected }
+  })
+}
+
+test "an overdue job that's larger than the memory runs alone" with scenarios {
+  jobs = "memory 10\ndisk 1\nsample 4\nwindow 2\nreview 1\nstay 20\npatience 50\n"
+    + looping_job("a importance 1000 size 3", 20, "write 0-2")
+    + looping_job("b importance 2000 size 3", 20, "read 0-2")
+    + looping_job("huge size 12", 1, "read 0-11")
+  expected = """
+    tick  job   move         its pages  running pages
+       0  huge  held                12        6 of 10
+      51  a     rotated out          3        3 of 10
+      51  b     rotated out          3        0 of 10
+      51  huge  started             12       12 of 10
+      76  huge  rotated out         12        0 of 10
+      76  b     returned             3        3 of 10
+      76  a     returned             3        6 of 10
+     128  a     rotated out          3        3 of 10
+     128  b     rotated out          3        0 of 10
+     128  huge  returned            12       12 of 10
+     132  b     returned             3        3 of 10
+     132  a     returned             3        6 of 10
+
+    ticks to complete  without control  with control  speedup  times parked  ticks out  ticks held  size  measured
+    a                               66           149    0.44x             2         29           0     3         3
+    b                              123           143    0.86x             2         29           0     3         3
+    huge                           141           132    1.07x             1         52          51    12         8
+
+    whole machine      without control  with control
+    mean completion                110           141
+    all done at tick               141           149
+    page faults                     18            30
+    pages written out                0             6
+    processor busy               93.6%         88.6%
+
+    """
+
+  with_tool(() => {
+    expect run_command("--moves", input: jobs) == CommandResult { stdout: expected }
+  })
+}
