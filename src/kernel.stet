@@ -117,10 +117,11 @@ type Kernel {
   claim every method except [admit_arrivals, review] { @moves == old @moves }
 
 fn Kernel.new(workload: Workload) -> Kernel {
-  // The machine and its scheduler start with the script's memory and stay.
+  // The machine and its scheduler start with the script's memory, stay and patience.
   claim result.memory.size == workload.settings.memory
   claim result.scheduler.memory == workload.settings.memory
   claim result.scheduler.stay == workload.settings.minimum_stay()
+  claim result.scheduler.patience == workload.settings.patience
   claim result.settings == workload.settings and result.tasks.size == workload.jobs.size
   claim result.is_sound() and result.moves.is_empty()
 

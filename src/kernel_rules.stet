@@ -84,6 +84,7 @@ spec fn Kernel.follows_settings(self) -> Bool {
   @memory.size == @settings.memory
     and @scheduler.memory == @settings.memory
     and @scheduler.stay == @settings.minimum_stay()
+    and @scheduler.patience == @settings.patience
 }
 
 spec fn records_moves(before: Kernel, later: Kernel) -> Bool {

@@ -16,10 +16,12 @@ pub type Scheduler {
   claim every job, standing in @running { standing.job == job }
   // No job is both running and waiting.
   claim every job, standing in @waiting { standing.job == job and not @running.has(job) }
-  claim every method { @memory == old @memory and @stay == old @stay }
+  claim every method {
+    @memory == old @memory and @stay == old @stay and @patience == old @patience
+  }
 
 pub fn Scheduler.new(memory: Positive, stay: Positive, patience: Ticks = 0) -> Scheduler {
-  claim result.memory == memory and result.stay == stay
+  claim result.memory == memory and result.stay == stay and result.patience == patience
   claim result.running.is_empty() and result.waiting.is_empty()
 
   Scheduler { memory, stay, patience }
@@ -107,6 +109,9 @@ pub fn Scheduler.review(edit self, now: Ticks) -> List<Move> {
   claim dates_entries(old self, self, now)
   claim every move in result { is_timely(move, old self, now) }
 
+  // A wait is counted from the job's last move, so earlier waits don't count.
+  claim dates_waits(old self, self, now)
+
   // No job is lost or made up, and each keeps its estimate and importance, wherever it goes.
   claim keeps_jobs(old self, self)
 
@@ -115,6 +120,15 @@ pub fn Scheduler.review(edit self, now: Ticks) -> List<Move> {
 
   // A review stops only at a job that can't come in, even if all that may make way for it did.
   claim @waiting.is_empty() or any _, waiter in @waiting { @is_kept_out(waiter, now) }
+
+  // Importance never keeps an overdue job out. If any is left, stays alone keep out the first.
+  claim every _, waiter in @waiting {
+    if @is_out_too_long(waiter, now) and @has_longest_wait(waiter) { @is_kept_out(waiter, now) }
+  }
+
+  // Only a job that has waited longer, and so is overdue too, comes in ahead of an overdue one.
+  claim passes_no_overdue(old self, self, result, now)
+  claim lets_overdue_in_first(old self, result, now)
 
   // The moves say just what happened, so a kernel that carries them out agrees with the scheduler.
   claim every job: JobId {
@@ -131,7 +145,9 @@ pub fn Scheduler.review(edit self, now: Ticks) -> List<Move> {
     invariant every move in moves { not (old self).is_staying(move.job, now) }
     invariant keeps_jobs(old self, self) and dates_entries(old self, self, now)
     invariant every move in moves { is_timely(move, old self, now) }
-    invariant holds_nobody_new(old self, self)
+    invariant holds_nobody_new(old self, self) and dates_waits(old self, self, now)
+    invariant passes_no_overdue(old self, self, moves, now)
+    invariant lets_overdue_in_first(old self, moves, now)
     invariant every job: JobId {
       place_after(moves, job, (old self).place(job)) == @place(job)
     }
@@ -147,6 +163,7 @@ pub fn Scheduler.review(edit self, now: Ticks) -> List<Move> {
 }
 
 fn Scheduler.shed_load(edit self, now: Ticks, edit moves: List<Move>) {
+  claim dates_waits(old self, self, now)
   claim only_parks_fairly(old self, self, old moves, moves, now)
   claim records_moves(old self, self, old moves, moves, now)
 
@@ -165,6 +182,7 @@ fn Scheduler.shed_load(edit self, now: Ticks, edit moves: List<Move>) {
   for leaver in priority.choose_to_park(candidates, @demand - @memory) {
     invariant only_parks_fairly(old self, self, old moves, moves, now)
     invariant records_moves(old self, self, old moves, moves, now)
+    invariant dates_waits(old self, self, now)
 
     @park(leaver.job, :shed, now, edit moves)
   }
@@ -176,6 +194,7 @@ fn Scheduler.make_room_for(edit self, waiter: Standing, now: Ticks, edit moves: 
   claim only_parks_fairly(old self, self, old moves, moves, now)
   claim records_moves(old self, self, old moves, moves, now)
   claim @has_room_for(waiter) or (@is_kept_out(waiter, now) and identical(@waiting, old @waiting))
+  claim dates_waits(old self, self, now) and keeps_turns(old self, self, now)
 
   is_overdue = @is_overdue(waiter, now)
   candidates = @running.values().filter(standing => {
@@ -191,6 +210,7 @@ fn Scheduler.make_room_for(edit self, waiter: Standing, now: Ticks, edit moves: 
       invariant @demand == old @demand - leavers[..at].sum(standing => standing.estimate)
       invariant only_parks_fairly(old self, self, old moves, moves, now)
       invariant records_moves(old self, self, old moves, moves, now)
+      invariant dates_waits(old self, self, now) and keeps_turns(old self, self, now)
 
       @park(leaver.job, :rotate_out, now, edit moves)
     }
@@ -219,6 +239,14 @@ fn Scheduler.next_in_line(self, now: Ticks) -> Standing? {
 }
 
 fn Scheduler.longest_overdue(self, now: Ticks) -> Standing? {
+  claim if result is some(waiter) {
+    @waiting.get(waiter.job) == waiter
+      and @is_out_too_long(waiter, now)
+      and @has_longest_wait(waiter)
+  } else {
+    every _, waiter in @waiting { not @is_out_too_long(waiter, now) }
+  }
+
   if @patience == 0 { return none }  // This saves a search of the line.
   first = try priority.find_first(@waiting.size, (a, b) => {
     priority.has_waited_longer(@waiting.value_at(a), @waiting.value_at(b))
@@ -301,8 +329,8 @@ spec fn Scheduler.keeps_turn(self, standing: Standing, now: Ticks) -> Bool {
   standing.last_move is some(:start | :bring_back) and now < standing.since + @stay
 }
 
-// The waiter doesn't fit beside the jobs that were let in less than a stay ago, or that it doesn't
-// outrank yet.
+// The waiter doesn't fit beside the jobs that were let in less than a stay ago, or, unless it's
+// overdue, that it doesn't outrank yet.
 spec fn Scheduler.is_kept_out(self, waiter: Standing, now: Ticks) -> Bool {
   keepers = @running.values().filter(standing => @keeps_place(standing, waiter, now))
   not keepers.is_empty() and keepers.sum(standing => standing.estimate) + waiter.estimate > @memory
@@ -311,8 +339,64 @@ spec fn Scheduler.is_kept_out(self, waiter: Standing, now: Ticks) -> Bool {
 // Time ends both of these reasons, for every job.
 spec fn Scheduler.keeps_place(self, standing: Standing, waiter: Standing, now: Ticks) -> Bool {
   @keeps_turn(standing, now)
-    or waiter.importance * (now - waiter.since) * max(standing.estimate, 1)
-      <= standing.importance * @stay * max(waiter.estimate, 1)
+    or (not @is_out_too_long(waiter, now)
+      and waiter.importance * (now - waiter.since) * max(standing.estimate, 1)
+        <= standing.importance * @stay * max(waiter.estimate, 1))
+}
+
+spec fn Scheduler.is_out_too_long(self, waiter: Standing, now: Ticks) -> Bool {
+  @patience != 0 and waiter.since + @patience <= now
+}
+
+spec fn is_ahead(a: Standing, b: Standing) -> Bool {
+  a.since < b.since or (a.since == b.since and a.job < b.job)
+}
+
+spec fn Scheduler.has_longest_wait(self, waiter: Standing) -> Bool {
+  every _, other in @waiting { not is_ahead(other, waiter) }
+}
+
+// If this move lets a job in, that job was waiting already, and for longer than the waiter.
+spec fn may_precede(move: Move, waiter: Standing, before: Scheduler) -> Bool {
+  move.action is not :start | :bring_back
+    or (before.waiting.get(move.job) is some(entrant) and is_ahead(entrant, waiter))
+}
+
+// No job came in out of turn ahead of an overdue one that's still waiting.
+spec fn passes_no_overdue(before: Scheduler, after: Scheduler, moves: [Move], now: Ticks) -> Bool {
+  every job: JobId {
+    if after.waiting.get(job) is some(waiter) and before.is_out_too_long(waiter, now) {
+      every move in moves { may_precede(move, waiter, before) }
+    }
+  }
+}
+
+// Nor did one come in out of turn ahead of an overdue one that came in too.
+spec fn lets_overdue_in_first(before: Scheduler, moves: [Move], now: Ticks) -> Bool {
+  every later in 0..moves.size {
+    if moves[later].action is :start | :bring_back
+        and before.waiting.get(moves[later].job) is some(waiter)
+        and before.is_out_too_long(waiter, now) {
+      every earlier in 0..later { may_precede(moves[earlier], waiter, before) }
+    }
+  }
+}
+
+// Each waiting job is as it was, or else was running, and begins a new wait at this tick.
+spec fn dates_waits(before: Scheduler, after: Scheduler, now: Ticks) -> Bool {
+  every job: JobId {
+    if after.waiting.get(job) is some(waiter) and before.waiting.get(job) != waiter {
+      before.running.has(job) and waiter.since == now
+    }
+  }
+}
+
+spec fn keeps_turns(before: Scheduler, after: Scheduler, now: Ticks) -> Bool {
+  every job: JobId {
+    if before.running.get(job) is some(standing) and before.keeps_turn(standing, now) {
+      after.running.has(job)
+    }
+  }
 }
 
 spec fn keeps_stays(before: Scheduler, after: Scheduler, now: Ticks) -> Bool {
