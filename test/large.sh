@@ -45,6 +45,12 @@ expect_line '^page faults +10,000,000 +100,000$'
 seq 10000 | awk '{ print "job j" $1; print "read 0" }' | "$PROGRAM" --set size=4294967295 > out
 expect_line '^j10000 .* 509,949 +4,294,967,295 +0$'
 
+# Once they're all overdue, they run in the script's order, though each outranks those before it.
+seq 10000 | awk '{ print "job j" $1 " importance " $1; print "read 0" }' |
+  "$PROGRAM" --set size=4294967295 --set patience=1 > out
+expect_line '^j2 .* 51 +4,294,967,295 +0$'
+expect_line '^j10000 .* 509,949 +4,294,967,295 +0$'
+
 # One long job and a stream of short ones, without sizes and with true ones.
 stream() {
   printf 'job long size %s\nrepeat 3000\nread 0-249\nend\n' "$1"
