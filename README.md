@@ -77,6 +77,36 @@ Sizes never change the run without control. With control:
 with control and 22,490 without. They help most with a stream of arrivals: in the one in NOTES.md they cut
 it from 3,029,274 to 213,970, though it's 29,372 without control.
 
+## Patience
+Importance can keep a job out for as long as its rival runs. In examples/patience.jobs, with
+`--set patience=0`, a job of 250 pages sits out 4,961,800 ticks in one stretch beside one of 10 pages and
+importance 1000. The script's `patience 200000` caps that wait. With `--moves`, the report begins:
+```
+   tick  job     move         its pages  running pages
+ 40,512  mosaic  parked             250      10 of 256
+240,512  watch   rotated out         10       0 of 256
+240,512  mosaic  returned           250     250 of 256
+343,411  mosaic  rotated out        250       0 of 256
+343,411  watch   returned            10      10 of 256
+```
+Now mosaic is done in 927,811 ticks instead of 5,264,411, and watch takes 6% longer.
+
+- A held or parked job is *overdue* once its present wait has lasted `patience` ticks. Earlier waits don't
+  count, and becoming overdue prompts no review.
+- At the next review, after any overload is dealt with, overdue jobs go first, ahead of more urgent ones.
+  The longest wait goes first, and of equals the earlier in the script.
+- If an overdue job doesn't fit, running jobs are rotated out until it fits or would run alone, however
+  important they are. As always, the lightest go first, and one is spared if the others free enough.
+- Patience never changes the run without control.
+
+**A short patience costs the important jobs time.** In examples/terrain.jobs, `--set patience=1` takes
+flood-map from 402,118 ticks to 798,429.
+
+**Patience doesn't cut a stay short, so a wait can outlast it.** A job that returned or started less than
+`stay` ticks ago isn't rotated out. If an overdue job doesn't fit beside such jobs, it waits for a review
+at which it does, and the whole line waits behind it. Each overdue job that's ahead can add another stay.
+So for a tight cap, lower `stay` too.
+
 ## The warning
 Control can't relieve thrashing that its estimates miss. If that seems to have happened, the report ends
 like this, and the exit code is still 0:
@@ -131,6 +161,7 @@ bytes each if they're neighbors, or a few hundred if they're far apart.
 | `stay` | 8 × memory × disk | Ticks for which a job that has returned keeps its place, and one that was held isn't rotated out |
 | `seed` | 1 | For random references |
 | `size` | 0 | Pages, for the jobs that give no size of their own. 0 means none. |
+| `patience` | 0 | Ticks of waiting after which a held or parked job is overdue. 0 means no limit. |
 
 A sample can't count more than `sample` × `window` pages, so **raise `sample` for large jobs**, until that
 product covers a pass over their pages, or give their sizes. `stay` should be much longer than a job takes
@@ -146,16 +177,17 @@ weight times its time out. A job with no size and no sample yet is weighed as on
 a sample or a finished job prompts:
 1. If the running jobs' estimates exceed the memory, the lightest are parked. A parked job gives up
    all its frames, and its dirty pages are written out.
-2. The most urgent waiting job starts or returns if it fits. If it doesn't, it may displace jobs whose
+2. Any overdue jobs come in, as Patience describes. If one can't, the review ends.
+3. The most urgent waiting job starts or returns if it fits. If it doesn't, it may displace jobs whose
    weight times `stay` is below its urgency. This repeats until one can't come in.
 
-So of two equal-sized jobs that can't share the machine, one that's three times as important stays in
-three times as long.
+So with no patience, of two equal-sized jobs that can't share the machine, one that's three times as
+important stays in three times as long.
 
 It simulates about 200 million references a second in sweeps, half that at random, and 15 million if they
 all fault or are scattered over a large memory. A review looks at every job that's present, so a crowd of
 10,000 jobs with 10,000 references each takes some 15 seconds, and 100,000 tiny jobs that are all held
-at once take about a minute.
+at once take about a minute, or a third longer with a patience that they never reach.
 
 ## What's proved, and what's tested
 Proved of the scheduler, for any estimates that it's given:
@@ -168,11 +200,15 @@ Proved of the scheduler, for any estimates that it's given:
   or a finish changes no other job's place, estimate or stay.
 - A review leaves jobs waiting only if one of them can't fit beside the jobs that a review let in less
   than a stay ago, or that it doesn't outrank yet. So it never leaves the machine empty while a job is
-  held or parked. That this one is the most urgent is only tested.
+  held or parked. That this one is the most urgent, when none is overdue, is only tested.
+- Importance never keeps an overdue job out. If a review leaves any waiting, the one that has waited
+  longest can't fit beside the jobs that were let in less than a stay ago, by that review or an earlier one.
+- A job comes in from the line ahead of an overdue one only if it has waited longer, or as long and is
+  earlier in the script, so it's overdue too. A wait is counted from the job's hold or latest parking.
 
 Proved of the kernel, between the steps of any run (src/kernel_rules.stet):
-- It and its scheduler use the memory and the stay in the settings. Reading those from the script and
-  `--set` is only tested.
+- It and its scheduler use the memory, the stay and the patience in the settings. Reading those from the
+  script and `--set` is only tested.
 - No job is parked until a whole stay has passed since it returned, or rotated out until one has passed
   since it started from a hold. The run without control holds and parks nobody.
 - It has each job where the scheduler says that it is, and records each move with its tick.
@@ -208,11 +244,14 @@ one that's chosen to come in is waiting.
 
 Also only tested: when reviews happen, that an overload is relieved, who is parked and that no more are
 than it takes, that the scheduler gets the script's importance, that a fault brings its page in, which
-page is evicted, that both runs make the same references, the timing, the script reader, the report, and
-how much real memory a run takes. On generated workloads, with and without sizes and a stream of
-arrivals, every time, count and decision has to match a plain tick-by-tick model (src/model.tests). On
-those without a stream, so does the warning's text.
+page is evicted, that both runs make the same references, that patience changes nothing when it's 0 or
+without control, the timing, the script reader, the report, and how much real memory a run takes. On
+generated workloads, with and without sizes, patience and a stream of arrivals, every time, count and
+decision has to match a plain tick-by-tick model (src/model.tests). On those with no stream or patience,
+so does the warning's text.
 
 Starvation is only tested too. On generated mixes, each long job, held or parked, has to get a turn within
 a fixed time while short jobs keep arriving. That holds only while the machine keeps up with them. If a
-backlog keeps growing, a light job can be out until the arrivals stop (see NOTES.md).
+backlog keeps growing, a light job can be out until the arrivals stop (see NOTES.md). With patience and a
+review at every tick, no wait in those mixes may outlast it by more than about a stay for each long job,
+whatever their importance.

@@ -8,3 +8,12 @@ sed -n '/^ticks to complete/,$p; /^processor busy/q' "$project/README.md" | diff
 
 "$PROGRAM" "$project/examples/sizes.jobs" --moves | sed '/^thumb /q' > out
 sed -n '/^  tick  job/,/^thumb /p' "$project/README.md" | diff - out
+
+"$PROGRAM" "$project/examples/patience.jobs" --moves | sed 6q > out
+sed -n '/^   tick  job/,/^343,411  watch /p' "$project/README.md" | diff - out
+
+"$PROGRAM" "$project/examples/patience.jobs" --set patience=0 > out
+grep -qE '^mosaic .* 5,264,411 .* 4,961,800$' out
+
+"$PROGRAM" "$project/examples/terrain.jobs" --set patience=1 > out
+grep -qE '^flood-map .* 798,429 ' out
