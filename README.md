@@ -198,13 +198,18 @@ Proved of the scheduler, for any estimates that it's given:
   comes in.
 - A review loses no job and makes none up, and no job is both running and waiting. An arrival, a sample
   or a finish changes no other job's place, estimate or stay.
-- A review leaves jobs waiting only if one of them can't fit beside the jobs that a review let in less
-  than a stay ago, or that it doesn't outrank yet. So it never leaves the machine empty while a job is
-  held or parked. That this one is the most urgent, when none is overdue, is only tested.
-- Importance never keeps an overdue job out. If a review leaves any waiting, the one that has waited
-  longest can't fit beside the jobs that were let in less than a stay ago, by that review or an earlier one.
-- A job comes in from the line ahead of an overdue one only if it has waited longer, or as long and is
-  earlier in the script, so it's overdue too. A wait is counted from the job's hold or latest parking.
+- A review never leaves the machine empty while a job is held or parked.
+- If a review leaves jobs waiting, at least one of them has no room. It wouldn't fit even if every job
+  that it may displace were rotated out. That this is the most urgent one, when none is overdue, is only
+  tested.
+- If a review leaves overdue jobs waiting, the one that has waited longest doesn't fit beside the jobs
+  that came in from the line less than a stay ago. Their importance doesn't come into it.
+- No job comes in from the line ahead of an overdue one, unless it has waited longer, or as long and is
+  earlier in the script. A wait is counted from the job's hold or latest parking.
+
+Those rules are about one decision at a time, so **no limit on a wait is proved, even with patience**. It's
+only tested that reviews happen when they should, and that a running job's stay is never renewed. So the
+rule that importance never keeps an overdue job out rests partly on tests.
 
 Proved of the kernel, between the steps of any run (src/kernel_rules.stet):
 - It and its scheduler use the memory, the stay and the patience in the settings. Reading those from the
@@ -242,11 +247,17 @@ rely on these checks, which are made as it runs: a page is loaded only if it's a
 it's resident, a job that arrives is new to the scheduler, a job that's chosen to leave is running, and
 one that's chosen to come in is waiting.
 
-Also only tested: when reviews happen, that an overload is relieved, who is parked and that no more are
-than it takes, that the scheduler gets the script's importance, that a fault brings its page in, which
-page is evicted, that both runs make the same references, that patience changes nothing when it's 0 or
-without control, the timing, the script reader, the report, and how much real memory a run takes. On
-generated workloads, with and without sizes, patience and a stream of arrivals, every time, count and
+Also only tested:
+- That an overload is relieved, who is parked, and that no more are than it takes.
+- That the scheduler gets the script's importance, and that patience changes nothing when it's 0 or
+  without control.
+- That a fault brings its page in, which page is evicted, the timing, and that both runs make the same
+  references.
+- The script reader and the report.
+- How much real memory a run takes, and that only for short runs. A long one that rotates jobs often can
+  take far more than its pages need (see REVIEWS.md).
+
+On generated workloads, with and without sizes, patience and a stream of arrivals, every time, count and
 decision has to match a plain tick-by-tick model (src/model.tests). On those with no stream or patience,
 so does the warning's text.
 
