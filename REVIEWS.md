@@ -61,3 +61,47 @@ The other gaps that NOTES.md names were decided earlier, so they aren't listed a
 - A slip in a scratch copy, by which each review renews an important job's stay once it has ended. Mosaic
   then sits out 4,961,800 ticks despite its patience, and all 173 claims still prove, though tests fail.
   So "importance never keeps an overdue job out" is only partly proved. The program has no such slip.
+
+## 2027-01-08, at a2b21a9 (a second look)
+I looked where the review above didn't, and found no new bug. The code hasn't changed, so its two bugs stand.
+
+### For the owner to decide
+1. **Should a size lapse when the samples have confirmed it?** Jobs that alternate between many pages and
+   few go on thrashing with true sizes, and no warning is printed. Take four of these in `memory 2000`:
+   ```
+   job r1
+     repeat 200
+       write 0-999
+       read 3000 among 0-9
+     end
+   ```
+   Mean completion is 79,955,828 without control, and 40,125,375 with it. With the true `size=1000`, which
+   `measured` confirms, it's 25,671,103, and the processor is 12.1% busy. The overstated `size=1601` never
+   lapses, and gives 3,576,496. README.md says to raise `sample` "or give their sizes", and to correct a size
+   by `measured`. Here only the first cures it: `sample=500` gives 4,120,713.
+2. **Should a `#` inside a job's name be refused?** NOTES.md names this gap, but no ticket decided it.
+   `job tile#7 importance 100 arrives 5000 size 200` silently loses all three values. Beside a job with
+   no options, both sweeping 200 pages 1,000 times, it takes 471,502 ticks, where `tile-7` takes 214,948.
+3. **Should the time before the first arrival count?** Add 100,000,000 to each arrival in
+   examples/terrain.jobs, as a log's timestamps would. "Processor busy" goes from 2.4% and 86.4% to 0.6% and
+   0.7%, which hides what control gained. NOTES.md names that. It doesn't say that tick 0 also counts as a
+   review, so that shifting every arrival can change decisions. With `window 1` and `sample 250`, take a job of
+   `size 250` that sweeps 2 pages 1,000 times, and one of `size 100` that reads a page. The second is held
+   for 2,100 ticks if both arrive at 0, and for 350 if both arrive at 1,000,000.
+4. **Should README.md give the cost of a frame?** It says that neighboring pages take "a few bytes each", but
+   a resident one takes about 34. `read 0-19999999` peaks at 55 MB by default, and 684 MB with `memory 20000000`.
+
+### What I tried
+- 3,000 random scripts with random references, writes, nested repeats and extreme seeds. Each gave the same
+  moves and report when its references were written out one by one, on pages renumbered at random. So it did
+  with every importance multiplied and the settings given by `--set`. Each warning's pages used was right.
+- The largest job, `read 0-4294967295`. Its report is right, after 487 s and 9.7 GB.
+- A trace of 10 million lines, a line of 5 million pages, a million nested repeats, a million pages 4,096
+  apart, and a stream of 300,000 jobs. None took over 4 s.
+- 24 runs of 10,000 jobs of 10,000 references with the default stay, varying the jobs, `memory`, `disk`,
+  `sample`, `slice`, `review` and `patience`. They took 5 to 40 s, three at a time for most of them.
+- 20,000 arrivals out of order on 50 ticks, which were held and started in the right order. The greatest
+  importance and size together, with waits of 5 × 10^18 ticks.
+- Numbers and ranges as people mistype them, keywords as names, misused options, a folder or a name that isn't
+  UTF-8 as the file, and closed input and output.
+- 4,400 mixes with the default stay, for a job that's parked and returns in one review. None had one.
