@@ -1,3 +1,4 @@
+import tasks
 import server/scenarios { CommandResult, run_command }
 
 // kernel.tests works through this script's controlled run by hand.
@@ -747,4 +748,24 @@ test "an overdue job that's larger than the memory runs alone" with scenarios {
   with_tool(() => {
     expect run_command("--moves", input: jobs) == CommandResult { stdout: expected }
   })
+}
+
+// Jobs of seven importances, which each sweep the same number of pages.
+fn crowd(jobs: Size, sweeps: Int, pages: Int) -> Text {
+  List
+    .filled_by(jobs, id => {
+      looping_job("j{id + 1} importance {1 + (id + 1) % 7 * 100}", sweeps, "read 0-{pages - 1}")
+    })
+    .join("")
+}
+
+// Runs a script without --moves, and fails if that takes more real memory than this.
+fn report_within(bytes: Int, text: Str) -> Text {
+  options = Options { file: none, moves: false, set: [] }
+  tasks.isolated(limits: tasks.Limits { memory: bytes }, () => simulate_script(text, options))
+}
+
+test "a crowd that rotates often takes little real memory" {
+  set_time_limit(120s)
+  _ = report_within(1 << 20, "memory 2000\nstay 20000\npatience 20000\n" + crowd(40, 500, 100))
 }
