@@ -1,3 +1,4 @@
+import random
 import tasks
 import server/scenarios { CommandResult, run_command }
 
@@ -768,4 +769,27 @@ fn report_within(bytes: Int, text: Str) -> Text {
 test "a crowd that rotates often takes little real memory" {
   set_time_limit(120s)
   _ = report_within(1 << 20, "memory 2000\nstay 20000\npatience 20000\n" + crowd(40, 500, 100))
+}
+
+// A few jobs that touch a few pages each, but go on for long, in a machine that's too small.
+fn drawn_long_script(seed: Int) -> Text {
+  var rng = random.new(seed), text = "seed {seed}\n"
+  for name in ["memory", "slice", "sample", "window", "review", "stay"] {
+    text.add("{name} {rng.between(1, 8)}\n")
+  }
+
+  text.add("disk {1 << rng.below(12)}\n")
+  if rng.chance(0.5) { text.add("patience {rng.between(1, 50)}\n") }
+  for id in 0..rng.between(2, 6) {
+    heading = "j{id} importance {rng.between(1, 3)} size {rng.below(9)} arrives {rng.below(50)}"
+    body = "read 0-{rng.below(6)}\nwrite {rng.between(1, 3)} among 0-{rng.below(6)}"
+    text.add(looping_job(heading, 1000, body))
+  }
+
+  text
+}
+
+test "without --moves, real memory follows the pages touched, however long the run" (seed: Int) {
+  set_time_limit(120s)
+  _ = report_within(128 << 10, drawn_long_script(seed))
 }
