@@ -18,7 +18,8 @@
 7. The warning appears exactly when, in the run with control, some job both thrashed and had too low an
    estimate, as README.md defines those. Its figures are true of that run.
 8. The warning changes no decision, time or count above it.
-9. A run's real memory follows the pages that its jobs touch, however high or far apart their numbers are.
+9. A run's real memory follows the pages that its jobs touch, however high or far apart their numbers are,
+   and however long it lasts. Only with `--moves` may it grow with the number of moves.
 10. With control, a job with a size starts only when it fits or would run alone. Until then it makes no
     references and holds no frames.
 11. A held job isn't rotated out for `stay` ticks after it starts, though an overload may park it.

@@ -148,7 +148,8 @@ job relief size 40             # Size, importance and arrives may come in any or
   read 5000 among 0-39
 ```
 Each job has its own pages, with 32-bit numbers. Only the pages that it touches take real memory: a few
-bytes each if they're neighbors, or a few hundred if they're far apart.
+bytes each if they're neighbors, or a few hundred if they're far apart, and some 30 more while they have a
+frame. A longer run takes no more, unless `--moves` has to list its moves.
 
 | Setting | Default | Meaning |
 |-|-|-|
@@ -254,8 +255,7 @@ Also only tested:
 - That a fault brings its page in, which page is evicted, the timing, and that both runs make the same
   references.
 - The script reader and the report.
-- How much real memory a run takes, and that only for short runs. A long one that rotates jobs often can
-  take far more than its pages need (see REVIEWS.md).
+- How much real memory a run takes.
 
 On generated workloads, with and without sizes, patience and a stream of arrivals, every time, count and
 decision has to match a plain tick-by-tick model (src/model.tests). On those with no stream or patience,

@@ -36,7 +36,9 @@ pub data Outcome { jobs: List<JobOutcome>, write_backs: Int, moves: List<Move> }
 // The run would last beyond the last tick that an Int can hold.
 pub data ClockOverflow {}
 
-pub fn run(workload: Workload, control: Control) -> Outcome fails ClockOverflow {
+// A long run can make millions of moves, so the outcome has none unless `lists_moves` is true.
+pub fn run(workload: Workload, control: Control, lists_moves: Bool = true) -> Outcome
+    fails ClockOverflow {
   // In the whole run, no job is parked until the script's stay has passed since it returned.
   claim if succeeds {
     respects_stays(result.moves, workload.settings.minimum_stay())
@@ -56,11 +58,14 @@ pub fn run(workload: Workload, control: Control) -> Outcome fails ClockOverflow 
   // The run without control holds and parks nobody.
   claim if succeeds and control is :off { result.moves.is_empty() }
 
-  var kernel = Kernel(workload)
+  var kernel = Kernel(workload, lists_moves)
   loop {
-    // Each step relies on this, and has to restore it.
+    // Each step relies on this, and has to restore it. It covers every move, listed or not.
     invariant kernel.is_sound()
     invariant if control is :off { kernel.moves.is_empty() }
+
+    // No move takes up memory unless the caller asked for the list.
+    invariant (kernel.listed_moves is not none) == lists_moves
 
     kernel.admit_arrivals(control)
     kernel.finish_load()
@@ -109,14 +114,18 @@ type Kernel {
   write_backs: Int = 0,
   reviewed_at: Ticks = 0,
   is_review_due: Bool = false,
-  moves: List<Move> = [],
+  moves: ProofOnly<List<Move>> = proof_only([]),  // every move so far, for the claims
+  listed_moves: List<Move>?,                      // the same, if the outcome is to list them
 }
   claim every method {
     @settings == old @settings and @tasks.size == old @tasks.size
   }
-  claim every method except [admit_arrivals, review] { @moves == old @moves }
+  claim every method { (@listed_moves is none) == (old @listed_moves is none) }
+  claim every method except [admit_arrivals, review, record] {
+    @moves == old @moves and @listed_moves == old @listed_moves
+  }
 
-fn Kernel.new(workload: Workload) -> Kernel {
+fn Kernel.new(workload: Workload, lists_moves: Bool) -> Kernel {
   // The machine and its scheduler start with the script's memory, stay and patience.
   claim result.memory.size == workload.settings.memory
   claim result.scheduler.memory == workload.settings.memory
@@ -124,6 +133,7 @@ fn Kernel.new(workload: Workload) -> Kernel {
   claim result.scheduler.patience == workload.settings.patience
   claim result.settings == workload.settings and result.tasks.size == workload.jobs.size
   claim result.is_sound() and result.moves.is_empty()
+  claim (result.listed_moves is not none) == lists_moves
 
   Workload { settings, jobs } = workload
   var tasks = List<Task>(), arrivals = List<Arrival>()
@@ -154,6 +164,7 @@ fn Kernel.new(workload: Workload) -> Kernel {
     scheduler: Scheduler(settings.memory, settings.minimum_stay(), settings.patience),
     tasks,
     arrivals: Deque.of(arrivals),
+    listed_moves: if lists_moves { List<Move>() } else { none },
   }
 }
 
@@ -164,10 +175,14 @@ fn Kernel.outcome(self) -> Outcome {
   // No job is left behind.
   claim every task in @tasks { task.activity is :finished }
 
+  // It lists all of the moves, or none.
+  claim if @listed_moves is none { result.moves.is_empty() } else { result.moves == @moves }
+
   // A running job would be in a queue. With none running and no review due, none is waiting either.
   prove @scheduler.running.is_empty()
 
-  Outcome { jobs: @tasks.map(task => task.outcome), write_backs: @write_backs, moves: @moves }
+  jobs = @tasks.map(task => task.outcome)
+  Outcome { jobs, write_backs: @write_backs, moves: @listed_moves else [] }
 }
 
 // When a job next arrives, or the disk next needs attention.
@@ -207,7 +222,7 @@ fn Kernel.admit_arrivals(edit self, control: Control) {
     task.size = if control is :on { arrival.size } else { 0 }
     if @scheduler.admit(arrival.job, arrival.importance, task.size, @now) is some(hold) {
       @enter(arrival.job, :held(@now))
-      @moves.push(hold)
+      @record([hold])
     } else {
       @enter(arrival.job, :computing)
     }
@@ -377,7 +392,12 @@ fn Kernel.review(edit self) {
     @carry_out(move)
   }
 
-  @moves.extend(moves)
+  @record(moves)
+}
+
+fn Kernel.record(edit self, moves: [Move]) {
+  @moves = proof_only(@moves + moves)
+  if edit @listed_moves is some(listed) { listed.extend(moves) }
 }
 
 fn Kernel.carry_out(edit self, move: Move) {

@@ -8,6 +8,11 @@ spec fn Kernel.is_sound(self) -> Bool {
     and @follows_settings()
     and @remembers_stays()
     and @remembers_starts()
+    and @lists_every_move_or_none()
+}
+
+spec fn Kernel.lists_every_move_or_none(self) -> Bool {
+  if @listed_moves is some(listed) { listed == @moves } else { true }
 }
 
 // The kernel has each job where the scheduler says that it is, and only a move keeps one out.

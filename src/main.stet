@@ -35,7 +35,7 @@ fn simulate_script(text: Str, options: Options) -> Text {
   if workload.jobs.is_empty() { fail NoJobs {} }
 
   uncontrolled = kernel.run(workload, :off)
-  controlled = kernel.run(workload, :on)
+  controlled = kernel.run(workload, :on, lists_moves: options.moves)
   comparison = report.comparison(workload, uncontrolled, controlled)
   if options.moves { report.moves(workload, controlled) + "\n" + comparison } else { comparison }
 }

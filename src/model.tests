@@ -470,6 +470,12 @@ test "patience never changes the run without control" (seed: Int, is_stream: Boo
   expect kernel.run(workload, :off) == kernel.run(workload.with_patience(0), :off)
 }
 
+test "listing the moves changes nothing else" (seed: Int, is_stream: Bool) {
+  (workload, _) = drawn_with_patience(seed, is_stream)
+  expect kernel.run(workload, :on, lists_moves: false)
+    == Outcome { ..kernel.run(workload, :on), moves: [] }
+}
+
 test "the longest patience is the same as none" (seed: Int) {
   (workload, _) = drawn_with_patience(seed)
   expect kernel.run(workload.with_patience(Int.max_value()), :on)
