@@ -1,0 +1,20 @@
+#!/bin/sh
+# Runs crowds that rotate often, at full size. It takes a minute or two, so the gate leaves it out:
+#   stet build && PROGRAM=tmp/main slow/crowds.sh
+set -e
+
+# Prints COUNT jobs of seven importances, which each sweep 100 pages ROUNDS times.
+crowd() {
+  for job in $(seq "$1"); do
+    printf 'job j%s importance %s\nrepeat %s\nread 0-99\nend\n' "$job" $((1 + job % 7 * 100)) "$2"
+  done
+}
+
+# Checks a report's mean completion with control, and the total of its times parked.
+expect_figures() {
+  found=$(tr -d , | awk '/^j/ { parked += $5 } /^mean/ { print $4, parked }')
+  [ "$found" = "$1" ] || { echo "expected '$1', but got '${found:-no report}'"; exit 1; }
+}
+
+crowd 10000 100 | timeout 60 "$PROGRAM" --set memory=100000 --set stay=100000 --set patience=200000 |
+  expect_figures '4860631737 18650715'
