@@ -8,6 +8,7 @@ part kernel_rules
 import random
 import ./memory { Memory }
 import ./decisions { Move, Place, place_after, place_after_action, respects_starts, respects_stays }
+import ./job_queue { JobQueue }
 import ./numbering { Numbering }
 import ./pages { JobId, PageCount, Reference, Ticks }
 import ./program { Cursor }
@@ -107,8 +108,8 @@ type Kernel {
   tasks: List<Task>,
   arrivals: Deque<Arrival>,
   now: Ticks = 0,
-  ready: Deque<JobId> = Deque(),
-  faulted: Deque<JobId> = Deque(),
+  ready: JobQueue,
+  faulted: JobQueue,
   load: Load? = none,
   disk_idle_at: Ticks = 0,
   write_backs: Int = 0,
@@ -164,6 +165,8 @@ fn Kernel.new(workload: Workload, lists_moves: Bool) -> Kernel {
     scheduler: Scheduler(settings.memory, settings.minimum_stay(), settings.patience),
     tasks,
     arrivals: Deque.of(arrivals),
+    ready: JobQueue(jobs.size),
+    faulted: JobQueue(jobs.size),
     listed_moves: if lists_moves { List<Move>() } else { none },
   }
 }
@@ -239,7 +242,7 @@ fn Kernel.compute(edit self, next_event: Ticks?) -> Bool {
   // A turn is never empty: the job makes a reference, or finishes.
   claim if succeeds { result == not (old @ready).is_empty() }
   claim if succeeds and result {
-    (old @ready).items().first() is some(first) and has_advanced(old self, self, first)
+    (old @ready).first() is some(first) and has_advanced(old self, self, first)
   }
 
   job = @ready.pop_front() else return false
@@ -430,8 +433,8 @@ fn Kernel.start(edit self, job: JobId) {
 
 // The frames are free at once, since any read into one of them queues behind these writes.
 fn Kernel.park(edit self, job: JobId) {
-  @ready.retain(other => other != job)
-  @faulted.retain(other => other != job)
+  @ready.remove(job)
+  @faulted.remove(job)
   @write_back(@memory.release(job))
   @tasks[job].parked_since = @now
   @tasks[job].outcome.times_parked += 1

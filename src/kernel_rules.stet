@@ -52,9 +52,8 @@ spec fn Kernel.only_running_jobs_hold_frames(self) -> Bool {
 // parked job is in no queue.
 spec fn Kernel.queues_match_activities(self) -> Bool {
   every job, task in @tasks {
-    @ready.items().count(queued => queued == job)
-        == Int(task.activity is :computing and task.parked_since is none)
-      and @faulted.items().count(queued => queued == job)
+    @ready.times_queued(job) == Int(task.activity is :computing and task.parked_since is none)
+      and @faulted.times_queued(job)
         == Int(task.activity is :faulted(_) and task.parked_since is none)
       and @arrivals.items().count(arrival => arrival.job == job) == Int(task.activity is :expected)
       and (@load is some(load) and load.job == job) == (task.activity is :loading)
