@@ -51,18 +51,20 @@ fn scaled_urgency(job: Standing, ticks_out: Int, rival: Standing) -> i128 {
   i128(factor) * ticks_out
 }
 
-// Chooses the lightest jobs that free `needed` pages between them, or all if that's too few.
-pub fn choose_to_park(candidates: [Standing], needed: Int) -> List<Standing> {
+// Usually only a few have to go, so a heap is much cheaper than a sort.
+pub fn lightest_first(take candidates: List<Standing>) -> Heap<Standing> {
+  Heap.of(candidates, leaves_before)
+}
+
+// Takes out the lightest jobs that free `needed` pages between them, or all if that's too few.
+pub fn choose_to_park(edit by_weight: Heap<Standing>, needed: Int) -> List<Standing> {
+  spec candidates = (old by_weight).items()
   claim every job in result { candidates.has(job) }
   claim if candidates.sum(job => job.estimate) >= needed {
     result.sum(job => job.estimate) >= needed
   } else {
     result.size == candidates.size
   }
-
-  // Usually only one or two have to go, so a heap is much cheaper than a sort.
-  var by_weight = Heap<Standing>()
-  for job in candidates { by_weight.push(job, leaves_before) }
 
   var lightest = List<Standing>(), surplus = -needed
   while surplus < 0 and by_weight.pop(leaves_before) is some(job) {
@@ -87,7 +89,12 @@ pub fn choose_to_park(candidates: [Standing], needed: Int) -> List<Standing> {
       surplus < 0 and chosen.size == lightest.size - at
     }
 
-    if job.estimate <= surplus { surplus -= job.estimate } else { chosen.push(job) }
+    if job.estimate <= surplus {
+      surplus -= job.estimate
+      by_weight.push(job, leaves_before)
+    } else {
+      chosen.push(job)
+    }
   }
 
   chosen.reversed()

@@ -29,7 +29,12 @@ test "the largest numbers are compared exactly" {
 }
 
 fn parked_for(needed: Int) -> List<JobId> {
-  choose_to_park([job(0, 10, 9), job(1, 50, 20), job(2, 5), job(3, 8)], needed).map(job => job.job)
+  var by_weight = lightest_first([job(0, 10, 9), job(1, 50, 20), job(2, 5), job(3, 8)])
+  chosen = choose_to_park(edit by_weight, needed).map(job => job.job)
+
+  // The others are left for the next choice, even those that were spared.
+  expect (chosen + by_weight.unordered().map(job => job.job)).sorted() == [0, 1, 2, 3]
+  chosen
 }
 
 test "no more jobs are parked than it takes" {

@@ -137,7 +137,7 @@ pub fn Scheduler.review(edit self, now: Ticks) -> List<Move> {
 
   claim describes(result, self, now)
 
-  var moves = List<Move>()
+  var moves = List<Move>(), shortlist = Heap<Standing>()
   if @demand > @memory { @shed_load(now, edit moves) }
   while @next_in_line(now) is some(waiter) {
     invariant if moves.any(move => move.action is :start | :bring_back) { @fits_or_is_alone() }
@@ -154,7 +154,7 @@ pub fn Scheduler.review(edit self, now: Ticks) -> List<Move> {
 
     invariant describes(moves, self, now) and respects_stays(moves, @stay)
 
-    if not @has_room_for(waiter) { @make_room_for(waiter, now, edit moves) }
+    if not @has_room_for(waiter) { @make_room_for(waiter, now, edit shortlist, edit moves) }
     if not @has_room_for(waiter) { break }
     @let_in(waiter.job, now, edit moves)
   }
@@ -179,7 +179,8 @@ fn Scheduler.shed_load(edit self, now: Ticks, edit moves: List<Move>) {
     candidates.swap_remove(heaviest else panic("some job causes the overload"))
   }
 
-  for leaver in priority.choose_to_park(candidates, @demand - @memory) {
+  var by_weight = priority.lightest_first(candidates)
+  for leaver in priority.choose_to_park(edit by_weight, @demand - @memory) {
     invariant only_parks_fairly(old self, self, old moves, moves, now)
     invariant records_moves(old self, self, old moves, moves, now)
     invariant dates_waits(old self, self, now)
@@ -190,31 +191,59 @@ fn Scheduler.shed_load(edit self, now: Ticks, edit moves: List<Move>) {
 
 // Parks jobs that the waiter outranks, or any if it's overdue, but only if that's enough to let it
 // in. Even an overdue job can't cut a stay short.
-fn Scheduler.make_room_for(edit self, waiter: Standing, now: Ticks, edit moves: List<Move>) {
+fn Scheduler.make_room_for(
+  edit self,
+  waiter: Standing,
+  now: Ticks,
+  edit shortlist: Heap<Standing>,
+  edit moves: List<Move>,
+) {
   claim only_parks_fairly(old self, self, old moves, moves, now)
   claim records_moves(old self, self, old moves, moves, now)
   claim @has_room_for(waiter) or (@is_kept_out(waiter, now) and identical(@waiting, old @waiting))
   claim dates_waits(old self, self, now) and keeps_turns(old self, self, now)
 
-  is_overdue = @is_overdue(waiter, now)
-  candidates = @running.values().filter(standing => {
-    @may_rotate_out(standing, now)
-      and (is_overdue or priority.outranks(waiter, standing, now, @stay))
-  })
+  leavers = @choose_leavers(waiter, now, edit shortlist) else return
+  for at, leaver in leavers {
+    invariant @running.size == old @running.size - at
+    invariant @demand == old @demand - leavers[..at].sum(standing => standing.estimate)
+    invariant only_parks_fairly(old self, self, old moves, moves, now)
+    invariant records_moves(old self, self, old moves, moves, now)
+    invariant dates_waits(old self, self, now) and keeps_turns(old self, self, now)
 
-  needed = @demand + waiter.estimate - @memory
-  if candidates.size == @running.size or candidates.sum(standing => standing.estimate) >= needed {
-    leavers = priority.choose_to_park(candidates, needed)
-    for at, leaver in leavers {
-      invariant @running.size == old @running.size - at
-      invariant @demand == old @demand - leavers[..at].sum(standing => standing.estimate)
-      invariant only_parks_fairly(old self, self, old moves, moves, now)
-      invariant records_moves(old self, self, old moves, moves, now)
-      invariant dates_waits(old self, self, now) and keeps_turns(old self, self, now)
-
-      @park(leaver.job, :rotate_out, now, edit moves)
-    }
+    @park(leaver.job, :rotate_out, now, edit moves)
   }
+}
+
+// One review may let thousands in, so it can't search the running jobs for each. `shortlist` has
+// the candidates that its last search found and that haven't left. They're the lightest of the jobs
+// that may be rotated out, so there's no need to search again while they make enough room.
+fn Scheduler.choose_leavers(
+  self,
+  waiter: Standing,
+  now: Ticks,
+  edit shortlist: Heap<Standing>,
+) -> List<Standing>? {
+  needed = @demand + waiter.estimate - @memory
+  shortlisted = priority.choose_to_park(edit shortlist, needed)
+  if shortlisted.sum(standing => standing.estimate) >= needed and shortlisted.all(standing => {
+    @running.get(standing.job) == standing and @may_displace(waiter, standing, now)
+  }) {
+    return shortlisted
+  }
+
+  candidates = @running.values().filter(standing => @may_displace(waiter, standing, now))
+  if candidates.size < @running.size and candidates.sum(standing => standing.estimate) < needed {
+    return none
+  }
+
+  shortlist = priority.lightest_first(candidates)
+  priority.choose_to_park(edit shortlist, needed)
+}
+
+fn Scheduler.may_displace(self, waiter: Standing, standing: Standing, now: Ticks) -> Bool {
+  @may_rotate_out(standing, now)
+    and (@is_overdue(waiter, now) or priority.outranks(waiter, standing, now, @stay))
 }
 
 // A start is no shelter from an overload, so understating a size doesn't buy a safe place.
