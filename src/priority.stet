@@ -32,8 +32,19 @@ pub fn returns_before(a: Standing, b: Standing, now: Ticks) -> Bool {
     < (scaled_urgency(a, now - a.since, b), b.since, b.job)
 }
 
+// The last tick at which the leader still returns before its rival, given that it does now.
+pub fn leads_until(leader: Standing, rival: Standing, now: Ticks) -> Ticks {
+  loss_per_tick = scaled_urgency(rival, 1, leader) - scaled_urgency(leader, 1, rival)
+  if loss_per_tick <= 0 { return Int.max_value() }
+
+  // The lighter job can lead only by having been out as long or longer, so it wins a tie too.
+  lead = scaled_urgency(leader, now - leader.since, rival)
+    - scaled_urgency(rival, now - rival.since, leader)
+  Ticks(min(now + lead / loss_per_tick, Int.max_value()))
+}
+
 // The order of overdue jobs. Of two that have waited equally long, the earlier job goes first.
-pub fn has_waited_longer(a: Standing, b: Standing) -> Bool { (a.since, a.job) < (b.since, b.job) }
+pub fn wait_order(waiter: Standing) -> (Ticks, JobId) { (waiter.since, waiter.job) }
 
 // A running job defends its place with the urgency that it would have after one stay out.
 pub fn outranks(parked: Standing, running: Standing, now: Ticks, stay: Ticks) -> Bool {

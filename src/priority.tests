@@ -23,6 +23,16 @@ test "enough time out makes up for importance and size" {
   expect returns_before(humble, job(1, 10, importance: 5, since: 491), 501)
 }
 
+test "a lead lasts until the very tick before a heavier job overtakes" {
+  (humble, heavy) = (job(1, 100), job(0, 10, importance: 5, since: 490))
+  expect leads_until(humble, heavy, 490) == 500
+  expect returns_before(humble, heavy, 500) and returns_before(heavy, humble, 501)
+  expect leads_until(heavy, humble, 501) == Int.max_value()
+
+  // This one would overtake only after the clock has run out.
+  expect leads_until(job(0, 10, 9), job(1, 10, 10, since: 1 << 62), 1 << 62) == Int.max_value()
+}
+
 test "the largest numbers are compared exactly" {
   most = (1 << 32) - 1
   expect returns_before(job(1, 1 << 32, most), job(0, 1 << 32, most - 1), Int.max_value())

@@ -1,7 +1,9 @@
 // The medium-term scheduler, which decides who sits out. It sees estimates, and never frames.
+import sorted { SortedMap }
 import ./decisions { Action, Move, Place, place_after, respects_stays }
 import ./pages { JobId, PageCount, Positive, Ticks }
 import ./priority { Standing }
+import ./tournament { Tournament }
 import ./workload { Importance, JobSize }
 
 pub type Scheduler {
@@ -11,6 +13,10 @@ pub type Scheduler {
   pub readonly running: Map<JobId, Standing> = Map(),
   pub readonly waiting: Map<JobId, Standing> = Map(),  // the held and the parked
   demand: Int = 0,
+  // The waiting jobs again, in the two orders in which they come in. The first is empty if there's
+  // no patience.
+  by_wait: SortedMap<(Ticks, JobId), ()> = SortedMap.new(),
+  by_urgency: Tournament = Tournament(),
 }
   claim @demand == @running.values().sum(standing => standing.estimate)
   claim every job, standing in @running { standing.job == job }
@@ -58,7 +64,7 @@ pub fn Scheduler.admit(
 
   standing = Standing { job, importance, since: now, estimate: size }
   if size > 0 and not @has_room_for(standing) {
-    @waiting[job] = Standing { ..standing, last_move: :hold }
+    @join_line(Standing { ..standing, last_move: :hold })
     return Move { tick: now, job, action: :hold, estimate: size, demand: @demand }
   }
 
@@ -88,7 +94,7 @@ pub fn Scheduler.retire(edit self, job: JobId) {
   if @running.swap_remove(job) is some(standing) {
     @demand -= standing.estimate
   } else {
-    @waiting.swap_remove(job)
+    _ = @leave_line(job)
   }
 }
 
@@ -263,7 +269,7 @@ fn Scheduler.is_overdue(self, waiter: Standing, now: Ticks) -> Bool {
   @patience > 0 and now - waiter.since >= @patience
 }
 
-fn Scheduler.next_in_line(self, now: Ticks) -> Standing? {
+fn Scheduler.next_in_line(edit self, now: Ticks) -> Standing? {
   @longest_overdue(now) else @most_urgent(now)
 }
 
@@ -276,39 +282,46 @@ fn Scheduler.longest_overdue(self, now: Ticks) -> Standing? {
     every _, waiter in @waiting { not @is_out_too_long(waiter, now) }
   }
 
-  if @patience == 0 { return none }  // This saves a search of the line.
-  first = try priority.find_first(@waiting.size, (a, b) => {
-    priority.has_waited_longer(@waiting.value_at(a), @waiting.value_at(b))
-  })
-
-  waiter = @waiting.value_at(first)
+  (_, job) = try @by_wait.first()?.key
+  waiter = @waiting[job]
   if @is_overdue(waiter, now) { waiter } else { none }
 }
 
-fn Scheduler.most_urgent(self, now: Ticks) -> Standing? {
+fn Scheduler.most_urgent(edit self, now: Ticks) -> Standing? {
   claim if result is some(waiter) {
     @waiting.get(waiter.job) == waiter
   } else {
     @waiting.is_empty()
   }
 
-  first = try priority.find_first(@waiting.size, (a, b) => {
-    priority.returns_before(@waiting.value_at(a), @waiting.value_at(b), now)
-  })
+  if @waiting.is_empty() { return none }
+  job = @by_urgency.most_urgent(now) else panic("the tournament has every waiting job")
+  @waiting[job]
+}
 
-  @waiting.value_at(first)
+fn Scheduler.join_line(edit self, waiter: Standing) {
+  @waiting[waiter.job] = waiter
+  if @patience > 0 { _ = @by_wait.put(priority.wait_order(waiter), ()) }
+  @by_urgency.add(waiter)
+}
+
+fn Scheduler.leave_line(edit self, job: JobId) -> Standing? {
+  waiter = try @waiting.swap_remove(job)
+  _ = @by_wait.remove(priority.wait_order(waiter))
+  @by_urgency.remove(job)
+  waiter
 }
 
 fn Scheduler.park(edit self, job: JobId, action: Action, now: Ticks, edit moves: List<Move>) {
   standing = @running.swap_remove(job) else panic("only a running job is parked")
   @demand -= standing.estimate
-  @waiting[job] = Standing { ..standing, since: now, last_move: action }
+  @join_line(Standing { ..standing, since: now, last_move: action })
   moves.push(Move { tick: now, job, action, estimate: standing.estimate, demand: @demand })
 }
 
 // Starts a held job, or brings back a parked one.
 fn Scheduler.let_in(edit self, job: JobId, now: Ticks, edit moves: List<Move>) {
-  standing = @waiting.swap_remove(job) else panic("only a waiting job is let in")
+  standing = @leave_line(job) else panic("only a waiting job is let in")
   action: Action = if standing.last_move == :hold { :start } else { :bring_back }
   @running[job] = Standing { ..standing, since: now, last_move: action }
   @demand += standing.estimate
