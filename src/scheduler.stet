@@ -238,7 +238,12 @@ fn Scheduler.choose_leavers(
     return shortlisted
   }
 
-  candidates = @running.values().filter(standing => @may_displace(waiter, standing, now))
+  candidates = @running.filter_map((_, standing) => if @may_displace(waiter, standing, now) {
+    standing
+  } else {
+    none
+  })
+
   if candidates.size < @running.size and candidates.sum(standing => standing.estimate) < needed {
     return none
   }
@@ -308,7 +313,7 @@ fn Scheduler.join_line(edit self, waiter: Standing) {
 fn Scheduler.leave_line(edit self, job: JobId) -> Standing? {
   waiter = try @waiting.swap_remove(job)
   _ = @by_wait.remove(priority.wait_order(waiter))
-  @by_urgency.remove(job)
+  @by_urgency.remove(waiter)
   waiter
 }
 

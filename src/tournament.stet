@@ -1,28 +1,62 @@
 // Finds the most urgent waiting job without a search.
 //
 // Urgencies grow at different rates, so no sorted order of the jobs lasts. This is a kinetic
-// tournament: a binary tree with a leaf for each job, in which each node has the most urgent job
-// below it, and knows how long that's sure to stay so. A match is replayed only after that, or
-// after a job below it has come or gone.
-import ./pages { JobId, Ticks }
+// tournament: a binary tree with a leaf for each team of like jobs, in which each node has the most
+// urgent job below it, and knows how long that's sure to stay so. A match is replayed only after
+// that, or after a leaf below it has changed.
+import ./pages { JobId, PageCount, Ticks }
 import ./priority { Standing }
+import ./workload { Importance }
 
 // The winner is right as far as tick `until`.
 type Node { winner: Standing? = none, until: Int = Int.max_value() }
 
 const out_of_date = -1
 
-// The root is node 1, the children of node n are 2n and 2n + 1, and the second half are the leaves.
-pub type Tournament { nodes: List<Node> = [Node {}, Node {}] }
+// Jobs of one importance and estimate never overtake one another, so only the first of them plays.
+type Team { importance: Importance, estimate: PageCount }
+type Member = (Ticks, JobId)
+
+pub type Tournament {
+  teams: Map<Team, Heap<Member>> = Map(),
+  // The root is node 1, and the children of node n are 2n and 2n + 1. The last half are the leaves,
+  // in the order of the teams.
+  nodes: List<Node> = [Node {}, Node {}],
+}
 
 pub fn Tournament.new() -> Tournament { Tournament {} }
 
 pub fn Tournament.add(edit self, waiter: Standing) {
-  while waiter.job >= @nodes.size / 2 { @double() }
-  @set_leaf(waiter.job, waiter)
+  at = @teams.position_or_insert(team_of(waiter), Heap())
+  if at == @nodes.size / 2 { @double() }
+  edit members = @teams.value_at(at)
+  members.push(priority.wait_order(waiter), is_ahead)
+  if members.peek() == priority.wait_order(waiter) { @update_leaf(at) }
 }
 
-pub fn Tournament.remove(edit self, job: JobId) { @set_leaf(job, none) }
+pub fn Tournament.remove(edit self, waiter: Standing) {
+  at = @teams.position(team_of(waiter)) else panic("a waiting job has a team")
+  edit members = @teams.value_at(at)
+  if members.peek() == priority.wait_order(waiter) {
+    members.pop(is_ahead)
+  } else {
+    // Only a job that finishes while it's parked leaves out of turn.
+    members.retain(((_, job)) => job != waiter.job, is_ahead)
+  }
+
+  if members.is_empty() {
+    @teams.swap_remove(team_of(waiter))
+    @update_leaf(@teams.size)
+  }
+
+  @update_leaf(at)
+}
+
+fn team_of(waiter: Standing) -> Team {
+  Team { importance: waiter.importance, estimate: waiter.estimate }
+}
+
+fn is_ahead(a: Member, b: Member) -> Bool { a < b }
 
 // `now` can't be earlier than it was at the last call, or than any job's `since`.
 pub fn Tournament.most_urgent(edit self, now: Ticks) -> JobId? {
@@ -38,9 +72,16 @@ fn Tournament.double(edit self) {
   @nodes = nodes
 }
 
-fn Tournament.set_leaf(edit self, job: JobId, winner: Standing?) {
-  var at = @nodes.size / 2 + job
-  @nodes[at].winner = winner
+fn Tournament.first_member(self, position: Size) -> Standing? {
+  if position >= @teams.size { return none }
+  Team { importance, estimate } = @teams.key_at(position)
+  (since, job) = @teams.value_at(position).peek() else panic("no team is empty")
+  Standing { job, importance, since, estimate }
+}
+
+fn Tournament.update_leaf(edit self, position: Size) {
+  var at = @nodes.size / 2 + position
+  @nodes[at].winner = @first_member(position)
 
   // If a node is out of date already, so are all above it.
   while at > 1 and @nodes[at / 2].until != out_of_date {

@@ -9,8 +9,8 @@ test "it finds the same job as a search, as time passes and jobs come and go" (s
     job = rng.below(jobs)
     if rng.chance(0.5) {
       now += rng.below(longest_pause)
-    } else if waiting.swap_remove(job) is not none {
-      tournament.remove(job)
+    } else if waiting.swap_remove(job) is some(leaver) {
+      tournament.remove(leaver)
     } else {
       waiter = Standing {
         job,
