@@ -241,6 +241,7 @@ fn Kernel.compute(edit self, next_event: Ticks?) -> Bool {
 
   // A turn is never empty: the job makes a reference, or finishes.
   claim if succeeds { result == not (old @ready).is_empty() }
+  claim if succeeds and not result { @ready.is_empty() }
   claim if succeeds and result {
     (old @ready).first() is some(first) and has_advanced(old self, self, first)
   }

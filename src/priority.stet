@@ -64,6 +64,9 @@ fn scaled_urgency(job: Standing, ticks_out: Int, rival: Standing) -> i128 {
 
 // Usually only a few have to go, so a heap is much cheaper than a sort.
 pub fn lightest_first(take candidates: List<Standing>) -> Heap<Standing> {
+  claim is_permutation(result.items(), old candidates)
+  claim result.items().sum(job => job.estimate) == (old candidates).sum(job => job.estimate)
+
   Heap.of(candidates, leaves_before)
 }
 

@@ -22,6 +22,10 @@ pub type Scheduler {
   claim every job, standing in @running { standing.job == job }
   // No job is both running and waiting.
   claim every job, standing in @waiting { standing.job == job and not @running.has(job) }
+  // With patience, the order by wait has each waiting job, and no other.
+  claim @by_wait.is_valid()
+  claim every job, standing in @waiting { @patience == 0 or @by_wait.has((standing.since, job)) }
+  claim every entry in @by_wait.entries() { @waiting.get(entry.key.1)?.since == entry.key.0 }
   claim every method {
     @memory == old @memory and @stay == old @stay and @patience == old @patience
   }
@@ -230,6 +234,17 @@ fn Scheduler.choose_leavers(
   now: Ticks,
   edit shortlist: Heap<Standing>,
 ) -> List<Standing>? {
+  // The shortlist only saves time. Whatever is on it, these hold.
+  claim if result is some(leavers) {
+    (every leaver in leavers {
+      @running.get(leaver.job) == leaver and not @keeps_place(leaver, waiter, now)
+    })
+      and (leavers.size == @running.size
+        or @demand - leavers.sum(leaver => leaver.estimate) + waiter.estimate <= @memory)
+  } else {
+    @is_kept_out(waiter, now)
+  }
+
   needed = @demand + waiter.estimate - @memory
   shortlisted = priority.choose_to_park(edit shortlist, needed)
   if shortlisted.sum(standing => standing.estimate) >= needed and shortlisted.all(standing => {
@@ -244,6 +259,7 @@ fn Scheduler.choose_leavers(
     none
   })
 
+  prove candidates == @running.values().filter(standing => not @keeps_place(standing, waiter, now))
   if candidates.size < @running.size and candidates.sum(standing => standing.estimate) < needed {
     return none
   }
@@ -293,6 +309,7 @@ fn Scheduler.longest_overdue(self, now: Ticks) -> Standing? {
 }
 
 fn Scheduler.most_urgent(edit self, now: Ticks) -> Standing? {
+  claim identical(self, Scheduler { ..old self, by_urgency: @by_urgency })
   claim if result is some(waiter) {
     @waiting.get(waiter.job) == waiter
   } else {
@@ -305,6 +322,8 @@ fn Scheduler.most_urgent(edit self, now: Ticks) -> Standing? {
 }
 
 fn Scheduler.join_line(edit self, waiter: Standing) {
+  proved require not @running.has(waiter.job) and not @waiting.has(waiter.job)
+
   @waiting[waiter.job] = waiter
   if @patience > 0 { _ = @by_wait.put(priority.wait_order(waiter), ()) }
   @by_urgency.add(waiter)
