@@ -16,5 +16,9 @@ expect_figures() {
   [ "$found" = "$1" ] || { echo "expected '$1', but got '${found:-no report}'"; exit 1; }
 }
 
-crowd 10000 100 | timeout 60 "$PROGRAM" --set memory=100000 --set stay=100000 --set patience=200000 |
-  expect_figures '4860631737 18650715'
+large_crowd() {
+  crowd 10000 100 | timeout 60 "$PROGRAM" --set memory=100000 --set stay=100000 "$@"
+}
+
+large_crowd --set patience=200000 | expect_figures '4860631737 18650715'
+large_crowd | expect_figures '3730755637 33450979'

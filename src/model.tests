@@ -482,6 +482,37 @@ test "the longest patience is the same as none" (seed: Int) {
     == kernel.run(workload.with_patience(0), :on)
 }
 
+// Adds many short jobs and room for several, so that one review often moves a number of them.
+fn drawn_crowd(seed: Int) -> (Workload, List<List<Reference>>) {
+  var (workload, references) = drawn_with_patience(seed)
+  var rng = random.stream(seed, workload.jobs.size + 2)
+  workload.settings.memory = rng.between(8, 40)
+  if rng.chance(0.5) { workload.settings.patience = 0 }
+  for id in 0..rng.between(10, 30) {
+    (pages, rounds) = (rng.between(1, 5), rng.between(1, 5))
+    sweep = Step.sweep(:read, Span { first: 0, last: u32(pages - 1) })
+    workload.jobs.push(Job {
+      name: "short{id}",
+      importance: rng.between(1, 3),
+      own_size: rng.below(6),
+      steps: [:repeat(rounds), sweep, :end],
+    })
+
+    references.push(List.filled_by(pages * rounds, at => Reference {
+      page: u32(at % pages),
+      access: :read,
+    }))
+  }
+
+  (workload, references)
+}
+
+test "it matches in a crowd" (seed: Int) {
+  set_time_limit(120s)
+  (workload, references) = drawn_crowd(seed)
+  expect kernel.run(workload, :on) == modeled(workload, references, :on)
+}
+
 // The lines that should follow the report's tables, from the model's own run with control.
 fn modeled_warning(workload: Workload, references: [List<Reference>]) -> List<Text> {
   outcomes = modeled(workload, references, :on).jobs
