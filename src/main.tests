@@ -933,3 +933,51 @@ test "without --moves, real memory follows the pages touched, however long the r
   set_time_limit(120s)
   _ = report_within(128 << 10, drawn_long_script(seed))
 }
+
+test "a # in a name is part of the name" with scenarios {
+  jobs = looping_job("tile#7 importance 100 arrives 5000 size 200", 1000, "read 0-199")
+    + looping_job("other", 1000, "read 0-199")
+  expected = """
+    ticks to complete  without control  with control  speedup  times parked  ticks out  ticks held  size  measured
+    tile#7                  19,993,847       214,948   93.02x             0          0           0   200       200
+    other                   19,995,149       429,748   46.53x             1    204,898           0     0       200
+
+    whole machine      without control  with control
+    mean completion         19,994,498       322,348
+    all done at tick        19,998,847       429,748
+    page faults                399,973           599
+    pages written out                0             0
+    processor busy                2.0%         93.1%
+
+    """
+
+  with_tool(() => {
+    expect run_command("", input: jobs) == CommandResult { stdout: expected }
+  })
+}
+
+test "a # starts a comment only at the start of a word" with scenarios {
+  jobs = "#two tiles\nmemory 8 #frames\njob tile#7\t# size 9\nread 0-3 #4-7\n"
+    + "job tile#8 #arrives 500\nread 0-1\n"
+  expected = """
+    ticks to complete  without control  with control  speedup  times parked  ticks out
+    tile#7                         302           302    1.00x             0          0
+    tile#8                         201           201    1.00x             0          0
+
+    whole machine      without control  with control
+    mean completion                252           252
+    all done at tick               302           302
+    page faults                      6             6
+    pages written out                0             0
+    processor busy                2.0%          2.0%
+
+    """
+
+  with_tool(() => {
+    expect run_command("", input: jobs) == CommandResult { stdout: expected }
+    expect run_command("", input: "job a\nread 0-9#sheet\n") == refusal(
+      1,
+      "line 2: expected a page from 0 to 4294967295, or a rising range such as 10-19, but found '0-9#sheet'",
+    )
+  })
+}
