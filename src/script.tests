@@ -115,3 +115,21 @@ test "a mistake in a step is reported with its line" {
   expect complaint("job a\nread {each("9-3", "-1", "1-", "x", "4294967296")}")
     .starts_with("2: expected a page")
 }
+
+type Printable = u8 where '!' <= it <= '~'
+
+test "no character inside a word hides the rest of its line" (rest: List<Printable>) {
+  tail = "{Char(each(u8('!')..='~'))}{rest.map(c => "{Char(c)}").join("")}"
+  expect parse("job a{tail} importance 2 arrives 3 size 4\nread 5 6").jobs
+    == [Job { ..parse("job a importance 2 arrives 3 size 4\nread 5 6").jobs[0], name: "a{tail}" }]
+
+  // Anywhere else, it spoils the word.
+  for line in ["memory 8", "job a size 4", "job a\nread 0-9", "job a\nrepeat 2\nread 0\nend"] {
+    expect complaint("{line}{tail}x").contains("{tail}x'")
+  }
+}
+
+test "a comment may follow any line, and say anything" (words: List<Printable>) {
+  comment = "{each(" ", "\t")}#{words.map(c => "{Char(c)}").join("")} size 9 #"
+  expect parse(sample_script.replace("\n", "{comment}\n")) == parse(sample_script)
+}
