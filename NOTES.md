@@ -69,6 +69,5 @@
 - A job's random references depend only on the seed and its position in the script.
 - A script is refused if it has no jobs, an empty job or repeat, or the same setting or job name twice.
   If `--set` names a setting twice, the last one counts.
-- A `#` starts a comment even inside a word, so `job tile#1 importance 3` is just `job tile`.
 - Importance is a 32-bit number. Time is a 64-bit one, and a run is refused when it reaches the end of
   that. Nothing checks a run's length beforehand, so a huge `repeat` just keeps going.

@@ -147,6 +147,9 @@ job shade arrives 5000         # A job arrives at tick 0 unless it says so.
 job relief size 40             # Size, importance and arrives may come in any order.
   read 5000 among 0-39
 ```
+A `#` starts a comment only at the start of a word. So `tile#7` is an ordinary name, and `read 0-9#sheet` is
+refused.
+
 Each job has its own pages, with 32-bit numbers. Only the pages that it touches take real memory: a few
 bytes each if they're neighbors, or a few hundred if they're far apart, and some 30 more while they have a
 frame. A longer run takes no more, unless `--moves` has to list its moves.

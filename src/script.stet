@@ -12,14 +12,24 @@ pub data ScriptError { line: Int, message: Text }
 pub fn parse(script: Str) -> Workload fails ScriptError {
   var parser = Parser {}
   for index, line in script.trim_prefix("\u{feff}").lines() {
-    (code, _) = line.cut('#')
-    parser.read_line(index + 1, code.words().list()) catch Problem(problem) {
+    parser.read_line(index + 1, words_before_comment(line)) catch Problem(problem) {
       fail ScriptError { line: index + 1, message: problem.message }
     }
   }
 
   parser.close_job()
   Workload { settings: parser.settings, jobs: parser.jobs }
+}
+
+// A # starts a comment only at the start of a word.
+fn words_before_comment(line: Str) -> List<Str> {
+  var words = List<Str>()
+  for word in line.words() {
+    if word.starts_with("#") { break }
+    words.push(word)
+  }
+
+  words
 }
 
 pub fn apply_setting(edit settings: Settings, name: Str, value: Str) fails Problem {
