@@ -981,3 +981,53 @@ test "a # starts a comment only at the start of a word" with scenarios {
     )
   })
 }
+
+test "the first arrival counts as the last review" with scenarios {
+  jobs = "window 1\nsample 250\n"
+    + looping_job("a size 250 arrives 1000000", 1000, "read 0-1")
+    + "job b size 100 arrives 1000000\nread 0\n"
+  expected = """
+         tick  job  move     its pages  running pages
+    1,000,000  b    held           100     250 of 256
+    1,002,100  b    started        100     100 of 256
+
+    ticks to complete  without control  with control  speedup  times parked  ticks out  ticks held  size  measured
+    a                            2,149         2,100    1.02x             0          0           0   250         2
+    b                              101         2,151    0.05x             0          0       2,100   100         0
+
+    whole machine      without control  with control
+    mean completion              1,125         2,126
+    all done at tick         1,002,149     1,002,151
+    page faults                      3             3
+    pages written out                0             0
+    processor busy               93.1%         93.0%
+
+    """
+
+  with_tool(() => {
+    expect run_command("--moves", input: jobs) == CommandResult { stdout: expected }
+  })
+}
+
+test "processor busy is measured from the first arrival, and later idle time counts"
+    with scenarios {
+  jobs = looping_job("late arrives 100000900", 50, "read 0")
+    + looping_job("early arrives 100000000", 150, "read 0")
+  expected = """
+    ticks to complete  without control  with control  speedup  times parked  ticks out
+    late                           100           100    1.00x             0          0
+    early                          200           200    1.00x             0          0
+
+    whole machine      without control  with control
+    mean completion                150           150
+    all done at tick       100,001,000   100,001,000
+    page faults                      2             2
+    pages written out                0             0
+    processor busy               20.0%         20.0%
+
+    """
+
+  with_tool(() => {
+    expect run_command("", input: jobs) == CommandResult { stdout: expected }
+  })
+}
