@@ -36,12 +36,12 @@ data Model {
   free: List<Int>,
   held: List<List<Int>>,  // Each job's frames. Their order decides which are reused first.
   hand: Int = 0,
-  now: Int = 0,
+  now: Int,
   ready: List<Int> = [],
   turn_length: Int = 0,
   disk_queue: List<Int> = [],
   disk_work: List<Int?> = [],  // One item for each tick, with the job that the tick wakes.
-  reviewed_at: Int = 0,
+  reviewed_at: Int,
   wants_review: Bool = false,
   write_backs: Int = 0,
   moves: List<Move> = [],
@@ -49,8 +49,11 @@ data Model {
 
 fn modeled(workload: Workload, references: [List<Reference>], control: Control) -> Outcome {
   Workload { settings, jobs } = workload
+  start = jobs.map(job => job.arrives).min() else panic("a drawn workload has a job")
   var model = Model {
     settings,
+    now: start,
+    reviewed_at: start,
     stay: settings.stay else (8 * settings.memory * settings.disk),
     jobs: List.filled_by(jobs.size, id => {
       size = if control is :on { jobs[id].own_size else settings.size } else { 0 }
@@ -511,6 +514,35 @@ test "it matches in a crowd" (seed: Int) {
   set_time_limit(120s)
   (workload, references) = drawn_crowd(seed)
   expect kernel.run(workload, :on) == modeled(workload, references, :on)
+}
+
+// The words of the whole report. Its ticks are given as if the clock had been `delay` behind.
+fn report_with_delay(workload: Workload, delay: Int) -> List<List<Text>> {
+  var delayed = copy workload
+  for edit job in delayed.jobs { job.arrives += delay }
+  controlled = kernel.run(delayed, :on)
+  text = report.moves(delayed, controlled)
+    + report.comparison(delayed, kernel.run(delayed, :off), controlled)
+  text.lines().map(line => {
+    var words = line.words().map(word => word.replace(",", ""))
+    for at, edit word in words {
+      if (at == 0 or line.starts_with("all done at tick")) and word.to_int() is some(tick) {
+        word = "{tick - delay}"
+      }
+    }
+
+    words
+  })
+}
+
+test "delaying every arrival changes only the ticks of moves and of the last finish" (
+  seed: Int,
+  is_stream: Bool,
+) {
+  (drawn, _) = drawn_with_patience(seed, is_stream)
+  workload = if seed % 2 == 0 { drawn } else { drawn.with_patience(0) }
+  delay = each(1, 100_000_000, Int.max_value() - 1_000_000)
+  expect report_with_delay(workload, delay) == report_with_delay(workload, 0)
 }
 
 // The lines that should follow the report's tables, from the model's own run with control.
