@@ -27,6 +27,8 @@
 13. Importance never keeps an overdue job out, and no job that isn't overdue comes in from the line ahead
     of one that is.
 14. Patience never changes the run without control, and with patience 0 no job is ever overdue.
+15. Adding the same number to every arrival changes only the ticks of moves and "all done at tick", unless
+    the clock runs out.
 
 ## Other rules
 - A job "fits" if its estimate plus the running jobs' estimates is at most the memory. Free frames don't
@@ -65,7 +67,6 @@
 - A job can be parked and return in one review, if a later move makes room. It still loses its frames.
 - A read that has begun completes even if its job is parked meanwhile, so a job can finish while parked.
 - A finished job's dirty pages are dropped, and not written out.
-- "Processor busy" is measured from tick 0, even if the first job arrives later.
 - A job's random references depend only on the seed and its position in the script.
 - A script is refused if it has no jobs, an empty job or repeat, or the same setting or job name twice.
   If `--set` names a setting twice, the last one counts.

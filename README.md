@@ -29,6 +29,10 @@ A job's time runs from its arrival to its finish. Control doesn't help everyone:
 to have the processor to itself, while the others queued for the disk. If jobs keep arriving at a busy
 machine, control can be far slower than none (see NOTES.md). Giving their sizes can help.
 
+A run begins at its earliest arrival, so arrivals can be copied from a log. "Processor busy" is measured from
+that tick, which also counts as the last review, and later idle time counts. The ticks of moves and "all done
+at tick" are on the script's clock.
+
 `--moves` also lists each decision, and `--set` overrides one of the script's settings:
 ```
 tmp/sitout examples/terrain.jobs --moves --set memory=192 --set stay=50000

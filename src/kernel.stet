@@ -107,13 +107,13 @@ type Kernel {
   scheduler: Scheduler,
   tasks: List<Task>,
   arrivals: Deque<Arrival>,
-  now: Ticks = 0,
+  now: Ticks,
   ready: JobQueue,
   faulted: JobQueue,
   load: Load? = none,
   disk_idle_at: Ticks = 0,
   write_backs: Int = 0,
-  reviewed_at: Ticks = 0,
+  reviewed_at: Ticks,
   is_review_due: Bool = false,
   moves: ProofOnly<List<Move>> = proof_only([]),  // every move so far, for the claims
   listed_moves: List<Move>?,                      // the same, if the outcome is to list them
@@ -159,14 +159,17 @@ fn Kernel.new(workload: Workload, lists_moves: Bool) -> Kernel {
   }
 
   arrivals.sort_by(arrival => arrival.tick)
+  start = workload.first_arrival()
   Kernel {
     settings,
     memory: Memory(settings.memory, jobs.size),
     scheduler: Scheduler(settings.memory, settings.minimum_stay(), settings.patience),
     tasks,
     arrivals: Deque.of(arrivals),
+    now: start,
     ready: JobQueue(jobs.size),
     faulted: JobQueue(jobs.size),
+    reviewed_at: start,
     listed_moves: if lists_moves { List<Move>() } else { none },
   }
 }

@@ -78,7 +78,7 @@ fn Total.cell(self, workload: Workload, outcome: Outcome) -> Text {
     :write_backs => outcome.write_backs.with_commas()
     :processor_use => {
       busy = outcome.jobs.sum(job => job.references)
-      "{(100.0 * F64(busy) / F64(last_finish)).to_fixed(1)}%"
+      "{(100.0 * F64(busy) / F64(last_finish - workload.first_arrival())).to_fixed(1)}%"
     }
   }
 }

@@ -5,6 +5,9 @@ import ./working_set { Window }
 
 pub data Workload { settings: Settings, jobs: List<Job> }
 
+// The tick at which a run begins. No time before it counts.
+pub fn Workload.first_arrival(self) -> Ticks { @jobs.map(job => job.arrives).min() else 0 }
+
 pub data Settings {
   memory: Positive = 256,   // frames
   disk: Positive = 50,      // ticks to read or write one page
