@@ -1,11 +1,7 @@
 # Notes
 
 ## Open questions about the spec
-- Should patience cut a stay short? Its ticket says that an overdue job comes in at the next review, but
-  doesn't name rules 2 and 11, which protect a job that has just returned or started. Those rules win for
-  now. So an overdue job that doesn't fit beside the jobs in their stays waits for a later review, nobody
-  is rotated out for it meanwhile, and nobody in the line passes it, not even another overdue job. A wait
-  can thus outlast `patience` by a stay, and by more if other overdue jobs are ahead.
+None.
 
 ## Rules that must always hold
 1. A parked job returns only when its estimated pages fit, unless it would run alone.
@@ -55,9 +51,11 @@
 - The stay after a return wins over an overload, and over importance. If a job outgrows the memory during
   its stay, others are parked in its place, and if all are in their stays the machine pages until one ends.
   A job of importance 1,000 was parked for 50,000 ticks because one of importance 1 grew during its stay.
-- Today's speed is enough, both for crowds and since pages were renumbered. Time is quadratic in the jobs
-  that are present at once, held ones too, and 10,000 with 10,000 references each take some 15 seconds.
-  Renumbering made sweeps take 10 to 40% longer, and random references up to 90%.
+- Patience never cuts a stay short. Nobody is rotated out for an overdue job that's waiting for a stay to
+  end, and not even another overdue job passes it. An overload may park an overdue job that has just started.
+- A size lapses even if the samples have confirmed it.
+- A move has to cost about as much in a large crowd as in a small one, so nothing may search the jobs for
+  each move. The speeds in README.md are enough.
 - A parked job keeps its estimate, and faults its pages back in when it returns. That counts toward its stay.
 - Nobody is displaced unless that lets the waiting job in, and a light job is spared if a heavier one
   that has to leave anyway frees enough.

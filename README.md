@@ -111,6 +111,25 @@ flood-map from 402,118 ticks to 798,429.
 at which it does, and the whole line waits behind it. Each overdue job that's ahead can add another stay.
 So for a tight cap, lower `stay` too.
 
+**But too low a `stay` brings the thrashing back, and no warning appears.** It isn't enough for a stay to be
+much longer than one job takes to page in, since all the running jobs share the disk. **Keep `stay` at least
+4 × `memory` × `disk`**, which is half its default. Take 40 jobs that each sweep 100 pages 100,000 times, with
+`memory 2000` and `patience 20000`. Job number i has importance 1 + (i mod 7) × 100, and one job alone pages
+in within 5,000 ticks.
+
+| `stay` | As a multiple of `memory` × `disk` | Mean completion |
+|-|-|-|
+| 800,000 (the default) | 8 | 454,959,898 |
+| 400,000 | 4 | 526,149,997 |
+| 200,000 | 2 | 756,155,165 |
+| 100,000 | 1 | 6,767,994,927 |
+| 20,000 | 0.2 | 19,765,149,843 |
+| Without control | | 19,999,999,026 |
+
+The rule of thumb was measured on nine more workloads with that patience, which had 6 to 200 jobs, 256 to
+8,000 frames and a `disk` of 10 to 200. At 4, mean completion was at most 26% longer than with the default
+stay, and at 2 up to 2.2 times as long. Jobs that wrote all their pages gained almost nothing at 1.5.
+
 ## The warning
 Control can't relieve thrashing that its estimates miss. If that seems to have happened, the report ends
 like this, and the exit code is still 0:
@@ -172,8 +191,8 @@ frame. A longer run takes no more, unless `--moves` has to list its moves.
 | `patience` | 0 | Ticks of waiting after which a held or parked job is overdue. 0 means no limit. |
 
 A sample can't count more than `sample` × `window` pages, so **raise `sample` for large jobs**, until that
-product covers a pass over their pages, or give their sizes. `stay` should be much longer than a job takes
-to page back in.
+product covers a pass over their pages, or give their sizes. `stay` should be at least 4 × `memory` × `disk`
+(see Patience).
 
 ## How it works
 The kernel has one round-robin processor, one paging disk, and a clock that replaces any job's pages.
@@ -193,9 +212,19 @@ So with no patience, of two equal-sized jobs that can't share the machine, one t
 important stays in three times as long.
 
 It simulates about 200 million references a second in sweeps, half that at random, and 15 million if they
-all fault or are scattered over a large memory. A review looks at every job that's present, so a crowd of
-10,000 jobs with 10,000 references each takes some 15 seconds, and 100,000 tiny jobs that are all held
-at once take about a minute, or a third longer with a patience that they never reach.
+all fault or are scattered over a large memory. A review may look through the running jobs, and each move
+takes up to a microsecond or two. These times are for 10,000 jobs that each sweep 100 pages 100 times, with
+`memory 100000`, on a shared machine whose speed varied:
+
+| Importances | Settings | Times parked | Seconds |
+|-|-|-|-|
+| Seven | The default stay | 9,000 | 8 to 11 |
+| Seven | `stay 100000`, `patience 200000` | 19 million | 33 to 42 |
+| Seven | `stay 100000` | 33 million | 39 to 51 |
+| All different | `stay 100000` | 39 million | 91 to 137 |
+
+**So a crowd is still slow if it thrashes under too low a stay,** and slowest if its jobs all differ in
+importance or estimate. slow/crowds.sh runs the middle two, and isn't part of `stet test`.
 
 ## What's proved, and what's tested
 Proved of the scheduler, for any estimates that it's given:
@@ -224,7 +253,8 @@ Proved of the kernel, between the steps of any run (src/kernel_rules.stet):
   script and `--set` is only tested.
 - No job is parked until a whole stay has passed since it returned, or rotated out until one has passed
   since it started from a hold. The run without control holds and parks nobody.
-- It has each job where the scheduler says that it is, and records each move with its tick.
+- It has each job where the scheduler says that it is, and records each move with its tick. It keeps
+  all of those moves if it's asked to list them, and otherwise none. That only `--moves` asks is only tested.
 - A held or parked job holds no frames and makes no references.
 - A running job is queued once for the processor or the disk, or its page is being read. In each turn on
   the processor, a job makes a reference or finishes. The processor idles only while every running job
@@ -253,7 +283,8 @@ Proved of the warning, for any figures that it's given:
 The proofs don't show that a run ends, that it never panics, or that control makes anything faster. They
 rely on these checks, which are made as it runs: a page is loaded only if it's absent and evicted only if
 it's resident, a job that arrives is new to the scheduler, a job that's chosen to leave is running, and
-one that's chosen to come in is waiting.
+one that's chosen to come in is waiting. So is the job that's found to be the most urgent, and one is found
+whenever any job waits.
 
 Also only tested:
 - That an overload is relieved, who is parked, and that no more are than it takes.
@@ -262,7 +293,8 @@ Also only tested:
 - That a fault brings its page in, which page is evicted, the timing, and that both runs make the same
   references.
 - The script reader and the report.
-- How much real memory a run takes.
+- How much real memory and time a run takes.
+- That delaying every arrival changes only the ticks that are printed.
 
 On generated workloads, with and without sizes, patience and a stream of arrivals, every time, count and
 decision has to match a plain tick-by-tick model (src/model.tests). On those with no stream or patience,

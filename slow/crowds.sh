@@ -1,5 +1,5 @@
 #!/bin/sh
-# Runs crowds that rotate often, at full size. It takes a minute or two, so the gate leaves it out:
+# Runs crowds that rotate often, at full size. It takes a few minutes, so the gate leaves it out:
 #   stet build && PROGRAM=tmp/main slow/crowds.sh
 set -e
 
@@ -22,3 +22,12 @@ large_crowd() {
 
 large_crowd --set patience=200000 | expect_figures '4860631737 18650715'
 large_crowd | expect_figures '3730755637 33450979'
+
+# The README's rule of thumb for `stay`, and what a quarter of it costs.
+small_crowd() {
+  crowd 40 100000 | "$PROGRAM" --set memory=2000 --set patience=20000 --set stay="$1" |
+    grep -qE "^mean completion +19,999,999,026 +$2\$" || { echo "stay $1: expected $2"; exit 1; }
+}
+
+small_crowd 400000 526,149,997
+small_crowd 100000 6,767,994,927
