@@ -27,7 +27,7 @@ processor busy                2.4%         86.4%
 ```
 A job's time runs from its arrival to its finish. Control doesn't help everyone: the thumbnail used
 to have the processor to itself, while the others queued for the disk. If jobs keep arriving at a busy
-machine, control can be far slower than none (see NOTES.md). Giving their sizes can help.
+machine, control can be far slower than none (see A stream of arrivals).
 
 A run begins at its earliest arrival, so arrivals can be copied from a log. "Processor busy" is measured from
 that tick, which also counts as the last review, and later idle time counts. The ticks of moves and "all done
@@ -78,8 +78,15 @@ Sizes never change the run without control. With control:
 
 **A wrong size can cost time, and even true ones don't always beat the run without control.** With
 `size 57`, thumb is held and takes 36,125 ticks. And with the true sizes above, mean completion is 27,717
-with control and 22,490 without. They help most with a stream of arrivals: in the one in NOTES.md they cut
-it from 3,029,274 to 213,970, though it's 29,372 without control.
+with control and 22,490 without. They help most with a stream of arrivals.
+
+## A stream of arrivals
+**If jobs keep arriving at a busy machine, control can be far slower than none.** A job with no size starts at
+once, so a stream of them can outrun the machine, and with no patience a light job may then be out until the
+arrivals stop. Control can itself start such a backlog, since returns fill the memory that the next arrival
+needs. Take one job that sweeps 250 pages 3,000 times, and 300 jobs that arrive 12,000 ticks apart and each
+sweep 100 pages 50 times. Mean completion is 29,372 without control and 3,029,274 with it. True sizes cut
+that to 213,970.
 
 ## Patience
 Importance can keep a job out for as long as its rival runs. In examples/patience.jobs, with
@@ -194,10 +201,15 @@ A sample can't count more than `sample` × `window` pages, so **raise `sample` f
 product covers a pass over their pages, or give their sizes. `stay` should be at least 4 × `memory` × `disk`
 (see Patience).
 
+The default `sample` doesn't grow with the memory, so by default no sample counts over 1,600 pages. A longer
+one has a cost too, since it finds an overload later: 2,000 jobs of 100 pages in 100,000 frames are 23 times
+slower with `sample 12500`.
+
 ## How it works
 The kernel has one round-robin processor, one paging disk, and a clock that replaces any job's pages.
 Every page has a byte of history, which a reference marks and each sample shifts. A job's estimate is
-the number of its pages whose history isn't zero, or its size if that's larger and hasn't lapsed.
+the number of its pages whose history isn't zero, or its size if that's larger and hasn't lapsed. A job
+*fits* if its estimate plus the running jobs' estimates is at most the memory, however many frames are free.
 
 A job's *weight* is its importance divided by its estimate, and a held or parked job's *urgency* is its
 weight times its time out. A job with no size and no sample yet is weighed as one page. At a review, which
@@ -302,6 +314,6 @@ so does the warning's text.
 
 Starvation is only tested too. On generated mixes, each long job, held or parked, has to get a turn within
 a fixed time while short jobs keep arriving. That holds only while the machine keeps up with them. If a
-backlog keeps growing, a light job can be out until the arrivals stop (see NOTES.md). With patience and a
+backlog keeps growing, a light job can be out until the arrivals stop. With patience and a
 review at every tick, no wait in those mixes may outlast it by more than about a stay for each long job,
 whatever their importance.
