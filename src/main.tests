@@ -16,6 +16,16 @@ const pair = """
     read 0
   """
 
+// Runs the command on a simulated machine that has these files, with the script as its input.
+pub fn sitout(arguments: Str, script: Str = "", files: [(Str, [u8])] = []) -> CommandResult {
+  var result = CommandResult {}
+  scenarios.run(main, autostart: false, files: files, () => {
+    result = run_command(arguments, input: script)
+  })
+
+  result
+}
+
 fn with_tool(scene: fn()) {
   scenarios.run(main, autostart: false, files: [("pair", pair)], scene)
 }
@@ -111,197 +121,6 @@ test "an unknown option is refused" with scenarios {
 
 fn looping_job(heading: Str, rounds: Int, body: Str) -> Text {
   "job {heading}\nrepeat {rounds}\n{body}\nend\n"
-}
-
-test "large jobs get a warning, until the sample covers their pages" with scenarios {
-  jobs =
-    "memory 10000\n" + List.filled_by(4, id => looping_job("t{id}", 40, "read 0-4999")).join("")
-  warned = """
-    ticks to complete  without control  with control  speedup  times parked  ticks out
-    t0                      39,999,851    39,999,851    1.00x             0          0
-    t1                      39,999,901    39,999,901    1.00x             0          0
-    t2                      39,999,951    39,999,951    1.00x             0          0
-    t3                      40,000,001    40,000,001    1.00x             0          0
-
-    whole machine      without control  with control
-    mean completion         39,999,926    39,999,926
-    all done at tick        40,000,001    40,000,001
-    page faults                800,000       800,000
-    pages written out                0             0
-    processor busy                2.0%          2.0%
-
-    Warning: 4 of 4 jobs thrashed with too low an estimate.
-    Worst is t0: pages used 5,000, largest estimate 1,600, faults 200,000.
-    Try a sample that makes sample x window about one pass over its pages.
-
-    """
-
-  cured = """
-    ticks to complete  without control  with control  speedup  times parked  ticks out
-    t0                      39,999,851     2,249,173   17.78x             1    742,059
-    t1                      39,999,901     2,247,997   17.79x             1    554,569
-    t2                      39,999,951     1,366,711   29.27x             0          0
-    t3                      40,000,001     1,366,771   29.27x             0          0
-
-    whole machine      without control  with control
-    mean completion         39,999,926     1,807,663
-    all done at tick        40,000,001     2,249,173
-    page faults                800,000        29,578
-    pages written out                0             0
-    processor busy                2.0%         35.6%
-
-    """
-
-  with_tool(() => {
-    expect run_command("", input: jobs) == CommandResult { stdout: warned }
-    expect run_command("--set sample=625", input: jobs) == CommandResult { stdout: cured }
-  })
-}
-
-test "a scan gets no warning, since it reads no page back in" with scenarios {
-  jobs = "job scan\nread 0-19999\n"
-    + looping_job("a", 500, "read 0-59")
-    + looping_job("b", 500, "read 0-59")
-  expected = """
-    ticks to complete  without control  with control  speedup  times parked  ticks out
-    scan                     1,070,780     1,078,720    0.99x             1     31,640
-    a                           69,089        68,931    1.00x             0          0
-    b                           69,130        68,971    1.00x             0          0
-
-    whole machine      without control  with control
-    mean completion            403,000       405,541
-    all done at tick         1,070,780     1,078,720
-    page faults                 20,120        20,120
-    pages written out                0             0
-    processor busy                7.5%          7.4%
-
-    """
-
-  with_tool(() => {
-    expect run_command("", input: jobs) == CommandResult { stdout: expected }
-  })
-}
-
-test "reading back has to take longer than computing, by the disk that --set gives" with scenarios {
-  jobs = "memory 2\ndisk 4\njob a\nread 0 1 2 4294967295 0\n"
-  equal = """
-    ticks to complete  without control  with control  speedup  times parked  ticks out
-    a                               30            30    1.00x             0          0
-
-    whole machine      without control  with control
-    mean completion                 30            30
-    all done at tick                30            30
-    page faults                      5             5
-    pages written out                0             0
-    processor busy               16.7%         16.7%
-
-    """
-
-  longer = """
-    ticks to complete  without control  with control  speedup  times parked  ticks out
-    a                               35            35    1.00x             0          0
-
-    whole machine      without control  with control
-    mean completion                 35            35
-    all done at tick                35            35
-    page faults                      5             5
-    pages written out                0             0
-    processor busy               14.3%         14.3%
-
-    Warning: 1 of 1 jobs thrashed with too low an estimate.
-    Worst is a: pages used 4, largest estimate 0, faults 5.
-    Try a sample that makes sample x window about one pass over its pages.
-
-    """
-
-  with_tool(() => {
-    expect run_command("--set disk=5", input: jobs) == CommandResult { stdout: equal }
-    expect run_command("--set disk=6", input: jobs) == CommandResult { stdout: longer }
-  })
-}
-
-test "a job whose estimate fills the memory gets no warning" with scenarios {
-  jobs = "memory 8\nsample 4\nwindow 2\n" + looping_job("a", 10, "read 0-11")
-  expected = """
-    ticks to complete  without control  with control  speedup  times parked  ticks out
-    a                            6,120         6,120    1.00x             0          0
-
-    whole machine      without control  with control
-    mean completion              6,120         6,120
-    all done at tick             6,120         6,120
-    page faults                    120           120
-    pages written out                0             0
-    processor busy                2.0%          2.0%
-
-    """
-
-  with_tool(() => {
-    expect run_command("", input: jobs) == CommandResult { stdout: expected }
-  })
-}
-
-test "short jobs that thrash before their first sample get a warning" with scenarios {
-  jobs = "memory 40\n"
-    + List.filled_by(4, id => looping_job("s{id} arrives {500 * id}", 5, "read 0-19")).join("")
-  expected = """
-    ticks to complete  without control  with control  speedup  times parked  ticks out
-    s0                           1,890         1,890    1.00x             0          0
-    s1                           3,723         3,723    1.00x             0          0
-    s2                           4,351         4,351    1.00x             0          0
-    s3                           3,732         3,732    1.00x             0          0
-
-    whole machine      without control  with control
-    mean completion              3,424         3,424
-    all done at tick             5,351         5,351
-    page faults                    105           105
-    pages written out                0             0
-    processor busy                7.5%          7.5%
-
-    Warning: 3 of 4 jobs thrashed with too low an estimate.
-    Worst is s2: pages used 20, largest estimate 0, faults 32.
-    Try a sample that makes sample x window about one pass over its pages.
-
-    """
-
-  with_tool(() => {
-    expect run_command("", input: jobs) == CommandResult { stdout: expected }
-  })
-}
-
-test "the warning judges the run with control, and comes last with --moves too" with scenarios {
-  each_page_twice = List.filled_by(22, page => "{page} {page}").join(" ")
-  jobs = "memory 30\ndisk 10\nsample 4\nwindow 3\nreview 20\nstay 1500\n"
-    + looping_job("small", 60, "read 0-9")
-    + looping_job("wide", 4, "write 0-23")
-    + looping_job("twice", 5, "read {each_page_twice}")
-    + looping_job("late arrives 300", 8, "read 0-19")
-  expected = """
-     tick  job   move      its pages  running pages
-      513  wide  parked           12       20 of 30
-    1,160  wide  returned         12       26 of 30
-
-    ticks to complete  without control  with control  speedup  times parked  ticks out
-    small                        5,147         1,160    4.44x             0          0
-    wide                         4,672         4,360    1.07x             1        647
-    twice                        5,323         4,541    1.17x             0          0
-    late                         5,141         4,359    1.18x             0          0
-
-    whole machine      without control  with control
-    mean completion              5,071         3,605
-    all done at tick             5,441         4,659
-    page faults                    409           326
-    pages written out               88            86
-    processor busy               19.8%         23.1%
-
-    Warning: 3 of 4 jobs thrashed with too low an estimate.
-    Worst is twice: pages used 22, largest estimate 6, faults 110.
-    Try a sample that makes sample x window about one pass over its pages.
-
-    """
-
-  with_tool(() => {
-    expect run_command("--moves", input: jobs) == CommandResult { stdout: expected }
-  })
 }
 
 test "a size that's out of range is refused" with scenarios {
@@ -460,37 +279,6 @@ test "a job that has started isn't rotated out for a stay" with scenarios {
     page faults                    216            40
     pages written out                0             0
     processor busy               99.5%         84.4%
-
-    """
-
-  with_tool(() => {
-    expect run_command("--moves", input: jobs) == CommandResult { stdout: expected }
-  })
-}
-
-test "the warning counts a size that never lapsed as the largest estimate" with scenarios {
-  jobs = "memory 16\ndisk 10\nsample 2\nwindow 2\n"
-    + looping_job("right size 8", 6, "read 0-7")
-    + looping_job("low size 8", 6, "read 0-23")
-    + looping_job("none", 5, "read 0-15")
-  expected = """
-    Nobody sat out.
-
-    ticks to complete  without control  with control  speedup  times parked  ticks out  ticks held  size  measured
-    right                        1,421         1,421    1.00x             0          0           0     8         4
-    low                          2,784         2,784    1.00x             0          0           0     8         4
-    none                         2,081         2,081    1.00x             0          0           0     0         4
-
-    whole machine      without control  with control
-    mean completion              2,095         2,095
-    all done at tick             2,784         2,784
-    page faults                    272           272
-    pages written out                0             0
-    processor busy                9.8%          9.8%
-
-    Warning: 2 of 3 jobs thrashed with too low an estimate.
-    Worst is low: pages used 24, largest estimate 8, faults 144.
-    Try a sample that makes sample x window about one pass over its pages.
 
     """
 
