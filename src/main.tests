@@ -133,184 +133,6 @@ test "a size that's out of range is refused" with scenarios {
   })
 }
 
-test "a job is held until its size fits, and a later one that fits starts at once" with scenarios {
-  jobs = looping_job("dem size 200", 100, "read 0-199")
-    + looping_job("slope size 100", 50, "read 0-99")
-    + looping_job("thumb arrives 500 size 56", 20, "read 0-55")
-  expected = """
-      tick  job    move     its pages  running pages
-         0  slope  held           100     200 of 256
-    33,258  slope  started        100     100 of 256
-
-    ticks to complete  without control  with control  speedup  times parked  ticks out  ticks held  size  measured
-    dem                         40,218        33,258    1.21x             0          0           0   200       200
-    slope                       17,817        43,258    0.41x             0          0      33,258   100       100
-    thumb                        9,434         6,634    1.42x             0          0           0    56        56
-
-    whole machine      without control  with control
-    mean completion             22,490        27,717
-    all done at tick            40,218        43,258
-    page faults                    356           356
-    pages written out                0             0
-    processor busy               64.9%         60.4%
-
-    """
-
-  with_tool(() => {
-    expect run_command("--moves", input: jobs) == CommandResult { stdout: expected }
-  })
-}
-
-test "--set size overrides the setting, but not a job's own size" with scenarios {
-  jobs = "memory 10\ndisk 2\nsize 3\n"
-    + looping_job("a", 5, "read 0-5")
-    + looping_job("b", 5, "read 0-5")
-    + looping_job("c size 0", 5, "read 0-1")
-    + looping_job("d size 5000 arrives 1000", 5, "read 0-3")
-  expected = """
-    tick  job  move     its pages  running pages
-       0  b    held             6        6 of 10
-      50  b    started          6        6 of 10
-
-    ticks to complete  without control  with control  speedup  times parked  ticks out  ticks held   size  measured
-    a                               69            50    1.38x             0          0           0      6         0
-    b                               92            92    1.00x             0          0          50      6         0
-    c                               21            17    1.24x             0          0           0      0         0
-    d                               28            28    1.00x             0          0           0  5,000         0
-
-    whole machine      without control  with control
-    mean completion                 53            47
-    all done at tick             1,028         1,028
-    page faults                     30            18
-    pages written out                0             0
-    processor busy                8.8%          8.8%
-
-    """
-
-  with_tool(() => {
-    expect run_command("--moves --set size=6", input: jobs) == CommandResult { stdout: expected }
-  })
-}
-
-test "a held job starts when an overstated size lapses" with scenarios {
-  jobs = "memory 10\ndisk 2\nsample 10\nwindow 3\nreview 1\nstay 1000\n"
-    + looping_job("a size 9", 50, "read 0-3")
-    + looping_job("b size 5", 10, "read 0-4")
-  expected = """
-    tick  job  move     its pages  running pages
-       0  b    held             5        9 of 10
-      38  b    started          5        9 of 10
-
-    ticks to complete  without control  with control  speedup  times parked  ticks out  ticks held  size  measured
-    a                              212           209    1.01x             0          0           0     9         4
-    b                              257           266    0.97x             0          0          38     5         5
-
-    whole machine      without control  with control
-    mean completion                235           238
-    all done at tick               257           266
-    page faults                      9             9
-    pages written out                0             0
-    processor busy               97.3%         94.0%
-
-    """
-
-  with_tool(() => {
-    expect run_command("--moves", input: jobs) == CommandResult { stdout: expected }
-  })
-}
-
-test "an overload parks a job that understated its size, soon after its start" with scenarios {
-  jobs = "memory 10\ndisk 2\nsample 8\nwindow 2\nreview 1\nstay 1000\n"
-    + looping_job("first size 10", 1, "read 0-3")
-    + looping_job("a size 3", 10, "read 0-7")
-    + looping_job("b size 3 importance 2", 10, "read 0-7")
-  expected = """
-    tick  job  move      its pages  running pages
-       0  a    held              3       10 of 10
-       0  b    held              3       10 of 10
-      12  b    started           3        3 of 10
-      12  a    started           3        6 of 10
-      40  b    parked            8        3 of 10
-     120  b    returned          8        8 of 10
-
-    ticks to complete  without control  with control  speedup  times parked  ticks out  ticks held  size  measured
-    first                           21            12    1.75x             0          0           0    10         0
-    a                              327           120    2.73x             0          0          12     3         8
-    b                              329           208    1.58x             1         80          12     3         8
-
-    whole machine      without control  with control
-    mean completion                226           113
-    all done at tick               329           208
-    page faults                    164            29
-    pages written out                0             0
-    processor busy               49.8%         78.8%
-
-    """
-
-  with_tool(() => {
-    expect run_command("--moves", input: jobs) == CommandResult { stdout: expected }
-  })
-}
-
-test "a job that has started isn't rotated out for a stay" with scenarios {
-  jobs = "memory 10\ndisk 1\nsample 8\nwindow 2\nreview 1\nstay 50\nsize 8\n"
-    + looping_job("a", 12, "read 0-7")
-    + looping_job("b importance 3", 12, "read 0-7")
-    + looping_job("c importance 100 arrives 30", 3, "read 0-7")
-  expected = """
-    tick  job  move         its pages  running pages
-       0  b    held                 8        8 of 10
-      24  a    rotated out          8        0 of 10
-      24  b    started              8        8 of 10
-      30  c    held                 8        8 of 10
-      80  b    rotated out          8        0 of 10
-      80  c    started              8        8 of 10
-     112  b    returned             8        8 of 10
-     168  a    returned             8        8 of 10
-
-    ticks to complete  without control  with control  speedup  times parked  ticks out  ticks held  size  measured
-    a                              216           256    0.84x             1        144           0     8         8
-    b                              217           168    1.29x             1         32          24     8         8
-    c                               71            82    0.87x             0          0          50     8         8
-
-    whole machine      without control  with control
-    mean completion                168           169
-    all done at tick               217           256
-    page faults                    216            40
-    pages written out                0             0
-    processor busy               99.5%         84.4%
-
-    """
-
-  with_tool(() => {
-    expect run_command("--moves", input: jobs) == CommandResult { stdout: expected }
-  })
-}
-
-test "sizes keep large jobs apart, though no sample can confirm them" with scenarios {
-  jobs =
-    "memory 10000\n" + List.filled_by(4, id => looping_job("t{id}", 40, "read 0-4999")).join("")
-  expected = """
-    ticks to complete  without control  with control  speedup  times parked  ticks out  ticks held   size  measured
-    t0                      39,999,851       889,851   44.95x             0          0           0  5,000     1,600
-    t1                      39,999,901       889,951   44.95x             0          0           0  5,000     1,600
-    t2                      39,999,951     1,779,802   22.47x             0          0     889,851  5,000     1,600
-    t3                      40,000,001     1,779,902   22.47x             0          0     889,951  5,000     1,600
-
-    whole machine      without control  with control
-    mean completion         39,999,926     1,334,877
-    all done at tick        40,000,001     1,779,902
-    page faults                800,000        20,000
-    pages written out                0             0
-    processor busy                2.0%         44.9%
-
-    """
-
-  with_tool(() => {
-    expect run_command("--set size=5000", input: jobs) == CommandResult { stdout: expected }
-  })
-}
-
 test "the report has no columns for sizes unless some job has one" with scenarios {
   opted_out = pair
     .replace("job a", "job a size 0")
@@ -334,209 +156,6 @@ test "a bad patience is refused" with scenarios {
 
 test "--help lists patience" with scenarios {
   with_tool(() => { expect run_command("--help").stdout.contains("patience") })
-}
-
-test "patience caps the wait beside a far more important job" with scenarios {
-  jobs = looping_job("watch importance 1000", 500000, "read 0-9")
-    + looping_job("mosaic", 1000, "read 0-249")
-  expected = """
-       tick  job     move         its pages  running pages
-     40,512  mosaic  parked             250      10 of 256
-    240,512  watch   rotated out         10       0 of 256
-    240,512  mosaic  returned           250     250 of 256
-    343,411  mosaic  rotated out        250       0 of 256
-    343,411  watch   returned            10      10 of 256
-    543,511  watch   rotated out         10       0 of 256
-    543,511  mosaic  returned           250     250 of 256
-    646,411  mosaic  rotated out        250       0 of 256
-    646,411  watch   returned            10      10 of 256
-    846,511  watch   rotated out         10       0 of 256
-    846,511  mosaic  returned           250     250 of 256
-    927,811  watch   returned            10      10 of 256
-
-    ticks to complete  without control  with control  speedup  times parked  ticks out
-    watch                    5,051,930     5,290,911    0.95x             3    287,099
-    mosaic                   5,252,111       927,811    5.66x             3    600,200
-
-    whole machine      without control  with control
-    mean completion          5,152,021     3,109,361
-    all done at tick         5,252,111     5,290,911
-    page faults                 50,043         1,201
-    pages written out                0             0
-    processor busy              100.0%         99.2%
-
-    """
-
-  with_tool(() => {
-    expect run_command("--moves --set patience=200000", input: jobs)
-      == CommandResult { stdout: expected }
-  })
-}
-
-test "a held job can be overdue, unless --set takes the limit away" with scenarios {
-  jobs = "memory 10\ndisk 1\nsample 4\nwindow 2\nreview 1\nstay 20\npatience 40\n"
-    + looping_job("a importance 1000 size 4", 30, "read 0-3")
-    + looping_job("b size 8", 2, "read 0-7")
-  limited = """
-    tick  job  move         its pages  running pages
-       0  b    held                 8        4 of 10
-      40  a    rotated out          4        0 of 10
-      40  b    started              8        8 of 10
-      60  b    rotated out          8        0 of 10
-      60  a    returned             4        4 of 10
-     100  a    rotated out          4        0 of 10
-     100  b    returned             8        8 of 10
-     108  a    returned             4        4 of 10
-
-    ticks to complete  without control  with control  speedup  times parked  ticks out  ticks held  size  measured
-    a                              125           160    0.78x             2         28           0     4         4
-    b                              139           108    1.29x             1         40          40     8         8
-
-    whole machine      without control  with control
-    mean completion                132           134
-    all done at tick               139           160
-    page faults                     12            24
-    pages written out                0             0
-    processor busy               97.8%         85.0%
-
-    """
-
-  unlimited = """
-    tick  job  move     its pages  running pages
-       0  b    held             8        4 of 10
-     124  b    started          8        8 of 10
-
-    ticks to complete  without control  with control  speedup  times parked  ticks out  ticks held  size  measured
-    a                              125           124    1.01x             0          0           0     4         4
-    b                              139           148    0.94x             0          0         124     8         8
-
-    whole machine      without control  with control
-    mean completion                132           136
-    all done at tick               139           148
-    page faults                     12            12
-    pages written out                0             0
-    processor busy               97.8%         91.9%
-
-    """
-
-  with_tool(() => {
-    expect run_command("--moves", input: jobs) == CommandResult { stdout: limited }
-    expect run_command("--moves --set patience=0", input: jobs)
-      == CommandResult { stdout: unlimited }
-  })
-}
-
-test "overdue jobs go first at the next review, the longest wait first" with scenarios {
-  jobs = "memory 10\ndisk 1\nsample 4\nwindow 2\nreview 1000\nstay 20\npatience 30\n"
-    + looping_job("first size 8", 5, "read 0-7")
-    + looping_job("vip importance 100 size 8 arrives 45", 1, "read 0-7")
-    + looping_job("late importance 5 size 4 arrives 10", 2, "read 0-3")
-    + looping_job("x size 3 arrives 3", 1, "read 0-2")
-    + looping_job("y size 3 importance 9 arrives 3", 1, "read 0-2")
-  expected = """
-    tick  job   move     its pages  running pages
-       3  x     held             3        8 of 10
-       3  y     held             3        8 of 10
-      10  late  held             4        8 of 10
-      45  vip   held             8        8 of 10
-      48  x     started          3        3 of 10
-      48  y     started          3        6 of 10
-      48  late  started          4       10 of 10
-      64  vip   started          8        8 of 10
-
-    ticks to complete  without control  with control  speedup  times parked  ticks out  ticks held  size  measured
-    first                           57            48    1.19x             0          0           0     8         8
-    vip                             28            35    0.80x             0          0          19     8         8
-    late                            13            54    0.24x             0          0          38     4         4
-    x                                8            53    0.15x             0          0          45     3         0
-    y                                9            54    0.17x             0          0          45     3         0
-
-    whole machine      without control  with control
-    mean completion                 23            49
-    all done at tick                73            80
-    page faults                     28            26
-    pages written out                0             0
-    processor busy               84.9%         77.5%
-
-    """
-
-  with_tool(() => {
-    expect run_command("--moves", input: jobs) == CommandResult { stdout: expected }
-  })
-}
-
-test "a light job is spared if a heavier one frees enough for the overdue" with scenarios {
-  jobs = "memory 10\ndisk 1\nsample 4\nwindow 2\nreview 1\nstay 20\npatience 60\n"
-    + looping_job("tiny importance 100 size 1", 60, "read 0")
-    + looping_job("mid importance 800 size 4", 20, "read 0-3")
-    + looping_job("top importance 2000 size 4", 20, "read 0-3")
-    + looping_job("b size 5", 2, "read 0-4")
-  expected = """
-    tick  job  move         its pages  running pages
-       0  b    held                 5        9 of 10
-      62  mid  rotated out          4        4 of 10
-      62  b    started              5        9 of 10
-      84  b    rotated out          5        4 of 10
-      84  mid  returned             4        8 of 10
-     144  b    returned             5        9 of 10
-
-    ticks to complete  without control  with control  speedup  times parked  ticks out  ticks held  size  measured
-    tiny                            63            62    1.02x             0          0           0     1         1
-    mid                            161           227    0.71x             1         22           0     4         4
-    top                            230           144    1.60x             0          0           0     4         4
-    b                               91           231    0.39x             1         60          62     5         5
-
-    whole machine      without control  with control
-    mean completion                136           166
-    all done at tick               230           231
-    page faults                     33            18
-    pages written out                0             0
-    processor busy              100.0%         99.6%
-
-    """
-
-  with_tool(() => {
-    expect run_command("--moves", input: jobs) == CommandResult { stdout: expected }
-  })
-}
-
-test "an overdue job that's larger than the memory runs alone" with scenarios {
-  jobs = "memory 10\ndisk 1\nsample 4\nwindow 2\nreview 1\nstay 20\npatience 50\n"
-    + looping_job("a importance 1000 size 3", 20, "write 0-2")
-    + looping_job("b importance 2000 size 3", 20, "read 0-2")
-    + looping_job("huge size 12", 1, "read 0-11")
-  expected = """
-    tick  job   move         its pages  running pages
-       0  huge  held                12        6 of 10
-      51  a     rotated out          3        3 of 10
-      51  b     rotated out          3        0 of 10
-      51  huge  started             12       12 of 10
-      76  huge  rotated out         12        0 of 10
-      76  b     returned             3        3 of 10
-      76  a     returned             3        6 of 10
-     128  a     rotated out          3        3 of 10
-     128  b     rotated out          3        0 of 10
-     128  huge  returned            12       12 of 10
-     132  b     returned             3        3 of 10
-     132  a     returned             3        6 of 10
-
-    ticks to complete  without control  with control  speedup  times parked  ticks out  ticks held  size  measured
-    a                               66           149    0.44x             2         29           0     3         3
-    b                              123           143    0.86x             2         29           0     3         3
-    huge                           141           132    1.07x             1         52          51    12         8
-
-    whole machine      without control  with control
-    mean completion                110           141
-    all done at tick               141           149
-    page faults                     18            30
-    pages written out                0             6
-    processor busy               93.6%         88.6%
-
-    """
-
-  with_tool(() => {
-    expect run_command("--moves", input: jobs) == CommandResult { stdout: expected }
-  })
 }
 
 // Jobs of seven importances, which each sweep the same number of pages.

@@ -26,6 +26,17 @@ pub fn Report.figure(self, row: Str, column: Str) -> Text {
   panic("no row is called {row}")
 }
 
+// What --moves listed for one job, such as "held at 0, started at 38".
+pub fn Report.moves_of(self, job: Str) -> Text {
+  moves = @rows_of("tick").filter(cells => cells[1] == job)
+  moves.map(cells => "{cells[2]} at {cells[0]}").join(", ")
+}
+
+// The jobs that --moves listed with this move, in order.
+pub fn Report.jobs_that(self, move: Str) -> List<Text> {
+  @rows_of("tick").filter(cells => cells[2] == move).map(cells => cells[1])
+}
+
 // The warning's lines, without the advice that ends it.
 pub fn Report.warning(self) -> List<Text> {
   @text.lines()
@@ -33,7 +44,7 @@ pub fn Report.warning(self) -> List<Text> {
     .map(line => "{line}")
 }
 
-// The cells of the table that has this heading at its top left, or none if there's no such table.
+// The cells of the table that has this heading at its top left. It's empty if there's none.
 fn Report.rows_of(self, heading: Str) -> List<List<Text>> {
   for paragraph in @text.split_text("\n\n") {
     rows = paragraph.lines().map(line => cells_of(line))
