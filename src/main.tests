@@ -104,7 +104,7 @@ test "the report has no columns for sizes unless some job has one" {
 test "--help lists patience" { expect sitout("--help").stdout.contains("patience") }
 
 test "a script that can't be read or run is refused" {
-  expect sitout("x") == refusal(2, "\"x\": no such file or folder")
+  expect sitout("missing.jobs") == refusal(2, "\"missing.jobs\": no such file or folder")
   expect sitout("binary", files: [("binary", [u8(0xff)])]) == refusal(1, "the script isn't UTF-8")
   expect sitout("", "memory 5") == refusal(1, "the script has no jobs")
   expect sitout("", "\njob a") == refusal(1, "line 2: this job makes no references")

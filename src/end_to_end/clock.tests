@@ -22,6 +22,7 @@ test "processor busy is measured from the first arrival, and later idle time cou
 }
 
 test "a run that outlasts the clock is refused" {
-  expect sitout("", "disk {Int.max_value()}\njob a\nread 0")
-    == refusal(1, "the run outlasts the simulated 64-bit clock")
+  too_long = refusal(1, "the run outlasts the simulated 64-bit clock")
+  expect sitout("", "disk {Int.max_value()}\njob a\nread 0") == too_long
+  expect sitout("", "disk 1\njob a arrives 9223372036854775806\nread 0\n") == too_long
 }

@@ -58,3 +58,15 @@ test "an overdue job that's larger than the memory runs alone" {
       == "rotated out at 51, returned at 76, rotated out at 128, returned at 132"
   }
 }
+
+test "while an overdue job waits for a stay to end, a later one that would fit waits too" {
+  script = "memory 10\ndisk 1\nsample 4\nwindow 2\nreview 1\nstay 100\npatience 10\n"
+    + "job first size 10\nread 0-7\n"
+    + looping_job("a size 6 arrives 1", 30, "read 0-5")
+    + looping_job("b size 8 arrives 2", 2, "read 0-7")
+    + "job small size 2 arrives 3\nread 0-1\n"
+  report = checked_report("patience_behind_stay", script, "--moves")
+  expect report.moves_of("a") == "held at 1, started at 15, rotated out at 117, returned at 142"
+  expect report.moves_of("b") == "held at 2, started at 117"
+  expect report.moves_of("small") == "held at 3, started at 117"
+}

@@ -8,10 +8,15 @@ const saved = embed "saved/"
 pub type Report { text: Text }
 
 // Runs the command, which has to succeed and print exactly saved/NAME.txt.
-pub fn checked_report(name: Str, script: Str, options: Str = "") -> Report {
+pub fn checked_report(
+  name: Str,
+  script: Str,
+  options: Str = "",
+  files: [(Str, [u8])] = [],
+) -> Report {
   (_, contents) = saved.first_where(file => file.0 == "{name}.txt") else panic("no saved {name}")
   text = contents.utf8() else panic("a saved report is text")
-  expect sitout(options, script) == CommandResult { stdout: text }
+  expect sitout(options, script, files) == CommandResult { stdout: text }
   Report { text }
 }
 
