@@ -35,14 +35,26 @@ test "overdue jobs go first at the next review, the longest wait first" {
   expect report.jobs_that("started") == ["x", "y", "late", "vip"]
 }
 
-test "a light job is spared if a heavier one frees enough for the overdue" {
-  script = "{small_machine}review 1\npatience 60\n"
-    + looping_job("tiny importance 100 size 1", 60, "read 0")
+// Job b is overdue at tick 60. From the lightest, the others are tiny, mid and top.
+fn three_weights(tiny_rounds: Int) -> Text {
+  "{small_machine}review 1\npatience 60\n"
+    + looping_job("tiny importance 100 size 1", tiny_rounds, "read 0")
     + looping_job("mid importance 800 size 4", 20, "read 0-3")
     + looping_job("top importance 2000 size 4", 20, "read 0-3")
     + looping_job("b size 5", 2, "read 0-4")
-  report = checked_report("patience_spared", script, "--moves")
+}
+
+test "the lightest running job makes way for an overdue one" {
+  report = checked_report("patience_lightest", three_weights(60), "--moves")
+  expect report.figure("tiny", "with control") == "62"
   expect report.moves_of("mid") == "rotated out at 62, returned at 84"
+  expect report.moves_of("top") == ""
+}
+
+test "a light job is spared if a heavier one frees enough for the overdue" {
+  report = checked_report("patience_spared", three_weights(200), "--moves")
+  expect report.figure("tiny", "with control") == "204"
+  expect report.moves_of("mid").starts_with("rotated out at 62")
   expect report.moves_of("tiny") == ""
 }
 
