@@ -72,7 +72,7 @@ Sizes never change the run without control. With control:
 - An arriving job starts at once if its size fits beside the running jobs' estimates, or none is running,
   even if others wait. Otherwise it's *held*, with no frames. Arrivals at one tick are judged in script
   order, before a read that ends then and before any review. A hold prompts no review.
-- Held and parked jobs wait in one line, a held one from its arrival. When its turn comes, it *starts*. For
+- Held and parked jobs wait in one line, a held one from its arrival. When it comes in, it *starts*. For
   `stay` ticks it then can't be rotated out, but an overload may park it, so understating a size doesn't
   buy a safe place.
 
@@ -312,7 +312,7 @@ On generated workloads, with and without sizes, patience and a stream of arrival
 decision has to match a plain tick-by-tick model (src/model.tests). On those with no stream or patience,
 so does the warning's text.
 
-Starvation is only tested too. On generated mixes, each long job, held or parked, has to get a turn within
+Starvation is only tested too. On generated mixes, each long job, held or parked, has to run again within
 a fixed time while short jobs keep arriving. That holds only while the machine keeps up with them. If a
 backlog keeps growing, a light job can be out until the arrivals stop. With patience and a
 review at every tick, no wait in those mixes may outlast it by more than about a stay for each long job,

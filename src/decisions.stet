@@ -6,7 +6,7 @@ pub type Action =
   | hold        // kept out on arrival, because its size doesn't fit
   | start       // let in after a hold
   | shed        // parked because the running jobs need more than the memory
-  | rotate_out  // parked to give a more urgent or an overdue job its turn
+  | rotate_out  // parked to make way for a more urgent or an overdue job
   | bring_back
 
 // A decision for the kernel to carry out. `demand` is the running jobs' pages after it.
@@ -39,7 +39,7 @@ pub proof fn prefix_is_legal(moves: [Move], count: Int, job: JobId, start: Place
 }
 
 // No job is moved within `stay` ticks of a return.
-pub spec fn respects_stays(moves: [Move], stay: Int) -> Bool {
+pub spec fn respects_return_stays(moves: [Move], stay: Int) -> Bool {
   every later in 0..moves.size {
     every earlier in 0..later {
       if moves[earlier].action is :bring_back and moves[earlier].job == moves[later].job {
@@ -50,7 +50,7 @@ pub spec fn respects_stays(moves: [Move], stay: Int) -> Bool {
 }
 
 // No job is rotated out within `stay` ticks of its start.
-pub spec fn respects_starts(moves: [Move], stay: Int) -> Bool {
+pub spec fn respects_start_stays(moves: [Move], stay: Int) -> Bool {
   every later in 0..moves.size {
     every earlier in 0..later {
       if moves[earlier].action is :start

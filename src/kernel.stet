@@ -7,7 +7,9 @@ part kernel_rules
 
 import random
 import ./memory { Memory }
-import ./decisions { Move, Place, place_after, place_after_action, respects_starts, respects_stays }
+import ./decisions {
+  Move, Place, place_after, place_after_action, respects_start_stays, respects_return_stays,
+}
 import ./job_queue { JobQueue }
 import ./numbering { Numbering }
 import ./pages { JobId, PageCount, Reference, Ticks }
@@ -42,12 +44,12 @@ pub fn run(workload: Workload, control: Control, lists_moves: Bool = true) -> Ou
     fails ClockOverflow {
   // In the whole run, no job is parked until the script's stay has passed since it returned.
   claim if succeeds {
-    respects_stays(result.moves, workload.settings.minimum_stay())
+    respects_return_stays(result.moves, workload.settings.minimum_stay())
   }
 
   // Nor is one rotated out until that long after it started from a hold.
   claim if succeeds {
-    respects_starts(result.moves, workload.settings.minimum_stay())
+    respects_start_stays(result.moves, workload.settings.minimum_stay())
   }
 
   // References are made in one place, which has to prove that their job is running.

@@ -6,8 +6,8 @@ spec fn Kernel.is_sound(self) -> Bool {
     and @obeys_scheduler()
     and @will_fill_empty_machine()
     and @follows_settings()
-    and @remembers_stays()
-    and @remembers_starts()
+    and @remembers_return_stays()
+    and @remembers_start_stays()
     and @lists_every_move_or_none()
 }
 
@@ -106,8 +106,8 @@ spec fn records_holds(before: Kernel, later: Kernel) -> Bool {
 }
 
 // No stay has been cut short, and the scheduler knows of each one that's under way.
-spec fn Kernel.remembers_stays(self) -> Bool {
-  respects_stays(@moves, @scheduler.stay) and every move in @moves {
+spec fn Kernel.remembers_return_stays(self) -> Bool {
+  respects_return_stays(@moves, @scheduler.stay) and every move in @moves {
     if move.action is :bring_back and @now < move.tick + @scheduler.stay {
       @has_finished(move.job)
         or (@scheduler.running.get(move.job) is some(standing)
@@ -119,8 +119,8 @@ spec fn Kernel.remembers_stays(self) -> Bool {
 
 // No job was rotated out too soon after its start, and whenever one that was held is running, the
 // scheduler knows that it was let in.
-spec fn Kernel.remembers_starts(self) -> Bool {
-  respects_starts(@moves, @scheduler.stay) and every move in @moves {
+spec fn Kernel.remembers_start_stays(self) -> Bool {
+  respects_start_stays(@moves, @scheduler.stay) and every move in @moves {
     if move.action is :start {
       move.tick <= @now
         and move.job < @tasks.size

@@ -18,8 +18,8 @@ data ModelJob {
   has_lapsed: Bool = false,
   place: Place = :away,
   since: Int = 0,
-  keeps_place_until: Int = 0,
-  keeps_turn_until: Int = 0,  // Until then, only an overload can park it.
+  return_stay_ends: Int = 0,
+  start_stay_ends: Int = 0,  // Until then, only an overload can park it.
   estimate: Int = 0,
   wants_page: Bool = false,
   outcome: JobOutcome = JobOutcome {},
@@ -217,7 +217,7 @@ fn Model.urgency(self, id: Int, ticks_out: Int) -> F64 {
 // The jobs that may be parked, with the first to go first.
 fn Model.parkable(self) -> List<Int> {
   @jobs_in(:inside)
-    .filter(id => @now >= @jobs[id].keeps_place_until)
+    .filter(id => @now >= @jobs[id].return_stay_ends)
     .sorted_by(id => (@urgency(id, 1), @jobs[id].since, -id))
 }
 
@@ -238,7 +238,7 @@ fn Model.review(edit self) {
     estimate = @jobs[next].estimate
     urgency = @urgency(next, @now - @jobs[next].since)
     outranked = @parkable().filter(id => overdue.has(next) or urgency > @urgency(id, @stay))
-    leavers = @fewest_to_park(outranked.filter(id => @now >= @jobs[id].keeps_turn_until), estimate)
+    leavers = @fewest_to_park(outranked.filter(id => @now >= @jobs[id].start_stay_ends), estimate)
     stayers = @jobs_in(:inside).filter(id => not leavers.has(id))
     if not stayers.is_empty() and @pages(stayers) + estimate > @settings.memory { return }
 
@@ -246,10 +246,10 @@ fn Model.review(edit self) {
     was_held = @jobs[next].place is :at_door
     @let_in(next)
     if was_held {
-      @jobs[next].keeps_turn_until = @now + @stay
+      @jobs[next].start_stay_ends = @now + @stay
       @record(next, :start)
     } else {
-      @jobs[next].keeps_place_until = @now + @stay
+      @jobs[next].return_stay_ends = @now + @stay
       @record(next, :bring_back)
     }
   }

@@ -2,7 +2,7 @@
 part scheduler_rules
 
 import sorted { SortedMap }
-import ./decisions { Action, Move, Place, place_after, respects_stays }
+import ./decisions { Action, Move, Place, place_after, respects_return_stays }
 import ./pages { JobId, PageCount, Positive, Ticks }
 import ./priority { Standing }
 import ./tournament { Tournament }
@@ -81,7 +81,9 @@ pub fn Scheduler.admit(
 
 pub fn Scheduler.set_estimate(edit self, job: JobId, estimate: PageCount) {
   claim every other: JobId {
-    every now: Ticks { @is_staying(other, now) == (old self).is_staying(other, now) }
+    every now: Ticks {
+      @is_in_return_stay(other, now) == (old self).is_in_return_stay(other, now)
+    }
   }
 
   claim (old @running).get(job) is some(was) and @running.get(job) == Standing { ..was, estimate }
@@ -112,10 +114,10 @@ pub fn Scheduler.review(edit self, now: Ticks) -> List<Move> {
   claim if result.any(move => move.action is :start | :bring_back) { @fits_or_is_alone() }
 
   // Each return starts a stay, and nothing happens to a job until its stay is over.
-  claim returns_start_stays(self, result, now)
-  claim keeps_stays(old self, self, now)
-  claim respects_stays(result, @stay)
-  claim every move in result { not (old self).is_staying(move.job, now) }
+  claim returns_begin_stays(self, result, now)
+  claim keeps_return_stays(old self, self, now)
+  claim respects_return_stays(result, @stay)
+  claim every move in result { not (old self).is_in_return_stay(move.job, now) }
 
   // Nobody is rotated out within a stay of being let in, even by a start.
   claim dates_entries(old self, self, now)
@@ -153,8 +155,8 @@ pub fn Scheduler.review(edit self, now: Ticks) -> List<Move> {
   if @demand > @memory { @shed_load(now, edit moves) }
   while @next_in_line(now) is some(waiter) {
     invariant if moves.any(move => move.action is :start | :bring_back) { @fits_or_is_alone() }
-    invariant returns_start_stays(self, moves, now) and keeps_stays(old self, self, now)
-    invariant every move in moves { not (old self).is_staying(move.job, now) }
+    invariant returns_begin_stays(self, moves, now) and keeps_return_stays(old self, self, now)
+    invariant every move in moves { not (old self).is_in_return_stay(move.job, now) }
     invariant keeps_jobs(old self, self) and dates_entries(old self, self, now)
     invariant every move in moves { is_timely(move, old self, now) }
     invariant holds_nobody_new(old self, self) and dates_waits(old self, self, now)
@@ -164,7 +166,7 @@ pub fn Scheduler.review(edit self, now: Ticks) -> List<Move> {
       place_after(moves, job, (old self).place(job)) == @place(job)
     }
 
-    invariant describes(moves, self, now) and respects_stays(moves, @stay)
+    invariant describes(moves, self, now) and respects_return_stays(moves, @stay)
 
     if not @has_room_for(waiter) { @make_room_for(waiter, now, edit shortlist, edit moves) }
     if not @has_room_for(waiter) { break }
@@ -177,7 +179,7 @@ pub fn Scheduler.review(edit self, now: Ticks) -> List<Move> {
 fn Scheduler.shed_load(edit self, now: Ticks, edit moves: List<Move>) {
   claim dates_waits(old self, self, now)
   claim only_parks_fairly(old self, self, old moves, moves, now)
-  claim records_moves(old self, self, old moves, moves, now)
+  claim keeps_moves_true(old self, self, old moves, moves, now)
 
   var candidates =
     @running.values().filter(standing => { standing.estimate > 0 and @may_shed(standing, now) })
@@ -194,7 +196,7 @@ fn Scheduler.shed_load(edit self, now: Ticks, edit moves: List<Move>) {
   var by_weight = priority.lightest_first(candidates)
   for leaver in priority.choose_to_park(edit by_weight, @demand - @memory) {
     invariant only_parks_fairly(old self, self, old moves, moves, now)
-    invariant records_moves(old self, self, old moves, moves, now)
+    invariant keeps_moves_true(old self, self, old moves, moves, now)
     invariant dates_waits(old self, self, now)
 
     @park(leaver.job, :shed, now, edit moves)
@@ -211,17 +213,17 @@ fn Scheduler.make_room_for(
   edit moves: List<Move>,
 ) {
   claim only_parks_fairly(old self, self, old moves, moves, now)
-  claim records_moves(old self, self, old moves, moves, now)
+  claim keeps_moves_true(old self, self, old moves, moves, now)
   claim @has_room_for(waiter) or (@is_kept_out(waiter, now) and identical(@waiting, old @waiting))
-  claim dates_waits(old self, self, now) and keeps_turns(old self, self, now)
+  claim dates_waits(old self, self, now) and keeps_all_stays(old self, self, now)
 
   leavers = @choose_leavers(waiter, now, edit shortlist) else return
   for at, leaver in leavers {
     invariant @running.size == old @running.size - at
     invariant @demand == old @demand - leavers[..at].sum(standing => standing.estimate)
     invariant only_parks_fairly(old self, self, old moves, moves, now)
-    invariant records_moves(old self, self, old moves, moves, now)
-    invariant dates_waits(old self, self, now) and keeps_turns(old self, self, now)
+    invariant keeps_moves_true(old self, self, old moves, moves, now)
+    invariant dates_waits(old self, self, now) and keeps_all_stays(old self, self, now)
 
     @park(leaver.job, :rotate_out, now, edit moves)
   }
@@ -239,7 +241,7 @@ fn Scheduler.choose_leavers(
   // The shortlist only saves time. Whatever is on it, these hold.
   claim if result is some(leavers) {
     (every leaver in leavers {
-      @running.get(leaver.job) == leaver and not @keeps_place(leaver, waiter, now)
+      @running.get(leaver.job) == leaver and not @is_safe_from(leaver, waiter, now)
     })
       and (leavers.size == @running.size
         or @demand - leavers.sum(leaver => leaver.estimate) + waiter.estimate <= @memory)
@@ -261,7 +263,7 @@ fn Scheduler.choose_leavers(
     none
   })
 
-  prove candidates == @running.values().filter(standing => not @keeps_place(standing, waiter, now))
+  prove candidates == @running.values().filter(standing => not @is_safe_from(standing, waiter, now))
   if candidates.size < @running.size and candidates.sum(standing => standing.estimate) < needed {
     return none
   }

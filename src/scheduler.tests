@@ -80,7 +80,7 @@ test "a job that finishes while it's parked doesn't return" {
   expect scheduler.decisions(2) == ""
 }
 
-test "equal jobs take turns" {
+test "equal jobs are rotated in order" {
   var scheduler = scheduler_with([(60, 1), (60, 1), (60, 1)])
   expect scheduler.decisions(0) == "shed 2, shed 1"
   expect scheduler.decisions(50) == ""
@@ -232,7 +232,7 @@ type FewPages = Int where 0 <= it <= 12
 type LowImportance = Int where 1 <= it <= 2
 type FewJobs = List<(FewPages, LowImportance)> where 1 <= it.size <= 4
 
-test "every long job gets its turns, whatever short jobs keep arriving" (
+test "every long job gets to run, whatever short jobs keep arriving" (
   long: FewJobs,
   short: FewJobs,
 ) {
@@ -263,7 +263,7 @@ test "every long job gets its turns, whatever short jobs keep arriving" (
   }
 }
 
-test "every held job starts and gets its turns, whatever sizes keep arriving" (
+test "every held job starts and gets to run again, whatever sizes keep arriving" (
   long: FewJobs,
   short: FewJobs,
 ) {

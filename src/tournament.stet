@@ -40,7 +40,7 @@ pub fn Tournament.remove(edit self, waiter: Standing) {
   if members.peek() == priority.wait_order(waiter) {
     members.pop(is_ahead)
   } else {
-    // Only a job that finishes while it's parked leaves out of turn.
+    // Only a job that finishes while it's parked leaves from behind another.
     members.retain(((_, job)) => job != waiter.job, is_ahead)
   }
 
