@@ -43,16 +43,21 @@ pub fn leads_until(leader: Standing, rival: Standing, now: Ticks) -> Ticks {
   Ticks(min(now + lead / loss_per_tick, Int.max_value()))
 }
 
-// The order of overdue jobs. Of two that have waited equally long, the earlier job goes first.
-pub fn wait_order(waiter: Standing) -> (Ticks, JobId) { (waiter.since, waiter.job) }
+// A job's present wait. Waits are ordered from the longest, and of equals the earlier job is first.
+// Overdue jobs come in in this order, and so do any that have the same importance and estimate.
+pub data Wait { since: Ticks, job: JobId }
+
+pub Wait is Ordered
+
+pub fn wait_of(waiter: Standing) -> Wait { Wait { since: waiter.since, job: waiter.job } }
 
 // A running job defends its place with the urgency that it would have after one stay out.
-pub fn outranks(parked: Standing, running: Standing, now: Ticks, stay: Ticks) -> Bool {
+pub fn outranks(waiter: Standing, running: Standing, now: Ticks, stay: Ticks) -> Bool {
   claim result
-    == (parked.importance * (now - parked.since) * max(running.estimate, 1)
-      > running.importance * stay * max(parked.estimate, 1))
+    == (waiter.importance * (now - waiter.since) * max(running.estimate, 1)
+      > running.importance * stay * max(waiter.estimate, 1))
 
-  scaled_urgency(parked, now - parked.since, running) > scaled_urgency(running, stay, parked)
+  scaled_urgency(waiter, now - waiter.since, running) > scaled_urgency(running, stay, waiter)
 }
 
 // A job's urgency after some time out, times its own pages and its rival's. Multiplying the two
@@ -116,13 +121,13 @@ pub fn choose_to_park(edit by_weight: Heap<Standing>, needed: Int) -> List<Stand
   chosen.reversed()
 }
 
-// Of `count` jobs, the position of the one that comes before all the others.
-pub fn find_first(count: Size, comes_before: fn(Size, Size) -> Bool) -> Size? {
-  if count == 0 { return none }
-  var first = 0
-  for at in 1..count {
-    if comes_before(at, first) { first = at }
+// The position of the job that would be the last to leave.
+pub fn find_heaviest(jobs: [Standing]) -> Size? {
+  if jobs.is_empty() { return none }
+  var heaviest = 0
+  for at in 1..jobs.size {
+    if leaves_before(jobs[heaviest], jobs[at]) { heaviest = at }
   }
 
-  first
+  heaviest
 }

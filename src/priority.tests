@@ -10,6 +10,12 @@ test "the less important, the larger or the longer-running job leaves first" {
   expect leaves_before(job(1, 10), job(0, 10))
 }
 
+test "the heaviest job is the last to leave" {
+  expect find_heaviest([]) is none
+  expect find_heaviest([job(0, 10), job(1, 5), job(2, 20)]) == 1
+  expect find_heaviest([job(1, 10), job(0, 10), job(2, 10)]) == 1
+}
+
 test "the more important, the smaller or the longer-parked job returns first" {
   expect returns_before(job(1, 10, importance: 2), job(0, 10), 100)
   expect returns_before(job(1, 9), job(0, 10), 100)

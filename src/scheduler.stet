@@ -4,7 +4,7 @@ part scheduler_rules
 import sorted { SortedMap }
 import ./decisions { Action, Move, Place, place_after, respects_return_stays }
 import ./pages { JobId, PageCount, Positive, Ticks }
-import ./priority { Standing }
+import ./priority { Standing, Wait, wait_of }
 import ./tournament { Tournament }
 import ./workload { Importance, JobSize }
 
@@ -17,7 +17,7 @@ pub type Scheduler {
   demand: Int = 0,
   // The waiting jobs again, in the two orders in which they come in. The first is empty if there's
   // no patience.
-  by_wait: SortedMap<(Ticks, JobId), ()> = SortedMap.new(),
+  by_wait: SortedMap<Wait, ()> = SortedMap.new(),
   by_urgency: Tournament = Tournament(),
 }
   claim @demand == @running.values().sum(standing => standing.estimate)
@@ -26,8 +26,10 @@ pub type Scheduler {
   claim every job, standing in @waiting { standing.job == job and not @running.has(job) }
   // With patience, the order by wait has each waiting job, and no other.
   claim @by_wait.is_valid()
-  claim every job, standing in @waiting { @patience == 0 or @by_wait.has((standing.since, job)) }
-  claim every entry in @by_wait.entries() { @waiting.get(entry.key.1)?.since == entry.key.0 }
+  claim every job, standing in @waiting {
+    @patience == 0 or @by_wait.has(Wait { since: standing.since, job })
+  }
+  claim every entry in @by_wait.entries() { @waiting.get(entry.key.job)?.since == entry.key.since }
   claim every method {
     @memory == old @memory and @stay == old @stay and @patience == old @patience
   }
@@ -186,11 +188,8 @@ fn Scheduler.shed_load(edit self, now: Ticks, edit moves: List<Move>) {
 
   // If every job with an estimate may go, the heaviest stays, even if it's larger than the memory.
   if candidates.sum(standing => standing.estimate) == @demand {
-    heaviest = priority.find_first(candidates.size, (a, b) => {
-      priority.leaves_before(candidates[b], candidates[a])
-    })
-
-    candidates.swap_remove(heaviest else panic("some job causes the overload"))
+    heaviest = priority.find_heaviest(candidates) else panic("some job causes the overload")
+    candidates.swap_remove(heaviest)
   }
 
   var by_weight = priority.lightest_first(candidates)
@@ -307,8 +306,8 @@ fn Scheduler.longest_overdue(self, now: Ticks) -> Standing? {
     every _, waiter in @waiting { not @is_out_too_long(waiter, now) }
   }
 
-  (_, job) = try @by_wait.first()?.key
-  waiter = @waiting[job]
+  longest = try @by_wait.first()?.key
+  waiter = @waiting[longest.job]
   if @is_overdue(waiter, now) { waiter } else { none }
 }
 
@@ -329,13 +328,13 @@ fn Scheduler.join_line(edit self, waiter: Standing) {
   proved require not @running.has(waiter.job) and not @waiting.has(waiter.job)
 
   @waiting[waiter.job] = waiter
-  if @patience > 0 { _ = @by_wait.put(priority.wait_order(waiter), ()) }
+  if @patience > 0 { _ = @by_wait.put(wait_of(waiter), ()) }
   @by_urgency.add(waiter)
 }
 
 fn Scheduler.leave_line(edit self, job: JobId) -> Standing? {
   waiter = try @waiting.swap_remove(job)
-  _ = @by_wait.remove(priority.wait_order(waiter))
+  _ = @by_wait.remove(wait_of(waiter))
   @by_urgency.remove(waiter)
   waiter
 }

@@ -5,7 +5,7 @@
 // urgent job below it, and knows how long that's sure to stay so. A match is replayed only after
 // that, or after a leaf below it has changed.
 import ./pages { JobId, PageCount, Ticks }
-import ./priority { Standing }
+import ./priority { Standing, Wait, wait_of }
 import ./workload { Importance }
 
 // The winner is right as far as tick `until`.
@@ -15,10 +15,9 @@ const out_of_date = -1
 
 // Jobs of one importance and estimate never overtake one another, so only the first of them plays.
 type Team { importance: Importance, estimate: PageCount }
-type Member = (Ticks, JobId)
 
 pub type Tournament {
-  teams: Map<Team, Heap<Member>> = Map(),
+  teams: Map<Team, Heap<Wait>> = Map(),
   // The root is node 1, and the children of node n are 2n and 2n + 1. The last half are the leaves,
   // in the order of the teams.
   nodes: List<Node> = [Node {}, Node {}],
@@ -30,18 +29,18 @@ pub fn Tournament.add(edit self, waiter: Standing) {
   at = @teams.position_or_insert(team_of(waiter), Heap())
   if at == @nodes.size / 2 { @double() }
   edit members = @teams.value_at(at)
-  members.push(priority.wait_order(waiter), is_ahead)
-  if members.peek() == priority.wait_order(waiter) { @update_leaf(at) }
+  members.push(wait_of(waiter), is_longer)
+  if members.peek() == wait_of(waiter) { @update_leaf(at) }
 }
 
 pub fn Tournament.remove(edit self, waiter: Standing) {
   at = @teams.position(team_of(waiter)) else panic("a waiting job has a team")
   edit members = @teams.value_at(at)
-  if members.peek() == priority.wait_order(waiter) {
-    members.pop(is_ahead)
+  if members.peek() == wait_of(waiter) {
+    members.pop(is_longer)
   } else {
     // Only a job that finishes while it's parked leaves from behind another.
-    members.retain(((_, job)) => job != waiter.job, is_ahead)
+    members.retain(wait => wait.job != waiter.job, is_longer)
   }
 
   if members.is_empty() {
@@ -56,7 +55,7 @@ fn team_of(waiter: Standing) -> Team {
   Team { importance: waiter.importance, estimate: waiter.estimate }
 }
 
-fn is_ahead(a: Member, b: Member) -> Bool { a < b }
+fn is_longer(a: Wait, b: Wait) -> Bool { a < b }
 
 // `now` can't be earlier than it was at the last call, or than any job's `since`.
 pub fn Tournament.most_urgent(edit self, now: Ticks) -> JobId? {
@@ -75,7 +74,7 @@ fn Tournament.double(edit self) {
 fn Tournament.first_member(self, position: Size) -> Standing? {
   if position >= @teams.size { return none }
   Team { importance, estimate } = @teams.key_at(position)
-  (since, job) = @teams.value_at(position).peek() else panic("no team is empty")
+  Wait { since, job } = @teams.value_at(position).peek() else panic("no team is empty")
   Standing { job, importance, since, estimate }
 }
 

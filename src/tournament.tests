@@ -25,7 +25,7 @@ test "it finds the same job as a search, as time passes and jobs come and go" (s
 
     if rng.chance(0.3) { continue }  // Several changes may come between two reviews.
     line = waiting.values()
-    first = priority.find_first(line.size, (a, b) => priority.returns_before(line[a], line[b], now))
-    expect tournament.most_urgent(now) == first.map(at => line[at].job)
+    first = line.first_where(a => line.all(b => a == b or priority.returns_before(a, b, now)))
+    expect tournament.most_urgent(now) == first?.job
   }
 }
