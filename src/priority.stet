@@ -76,8 +76,7 @@ pub fn lightest_first(take candidates: List<Standing>) -> Heap<Standing> {
 }
 
 // Takes out the lightest jobs that free `needed` pages between them, or all if that's too few.
-// The rest stay for the next choice, but for spared jobs with no estimate. Those free nothing, and
-// every choice would have to pass over them again.
+// The rest stay in the heap.
 pub fn choose_to_park(edit by_weight: Heap<Standing>, needed: Int) -> List<Standing> {
   spec candidates = (old by_weight).items()
   claim every job in result { candidates.has(job) }
@@ -112,7 +111,7 @@ pub fn choose_to_park(edit by_weight: Heap<Standing>, needed: Int) -> List<Stand
 
     if job.estimate <= surplus {
       surplus -= job.estimate
-      if job.estimate > 0 { by_weight.push(job, leaves_before) }
+      by_weight.push(job, leaves_before)
     } else {
       chosen.push(job)
     }

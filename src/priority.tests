@@ -53,12 +53,6 @@ fn parked_for(needed: Int) -> List<JobId> {
   chosen
 }
 
-test "a job with no estimate is passed over only once" {
-  var by_weight = lightest_first([job(0, 0), job(1, 10, 20), job(2, 10, 30)])
-  expect choose_to_park(edit by_weight, 10) == [job(1, 10, 20)]
-  expect by_weight.into_list() == [job(2, 10, 30)]
-}
-
 test "no more jobs are parked than it takes" {
   expect parked_for(0) == []
   expect parked_for(8) == [3]

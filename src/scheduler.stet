@@ -170,8 +170,11 @@ pub fn Scheduler.review(edit self, now: Ticks) -> List<Move> {
 
     invariant describes(moves, self, now) and respects_return_stays(moves, @stay)
 
-    if not @has_room_for(waiter) { @make_room_for(waiter, now, edit shortlist, edit moves) }
-    if not @has_room_for(waiter) { break }
+    if not @has_room_for(waiter) {
+      leavers = @choose_leavers(waiter, now, edit shortlist) else break
+      @rotate_out(leavers, now, edit moves)
+    }
+
     @let_in(waiter.job, now, edit moves)
   }
 
@@ -202,32 +205,8 @@ fn Scheduler.shed_load(edit self, now: Ticks, edit moves: List<Move>) {
   }
 }
 
-// Parks jobs that the waiter outranks, or any if it's overdue, but only if that's enough to let it
-// in. Even an overdue job can't cut a stay short.
-fn Scheduler.make_room_for(
-  edit self,
-  waiter: Standing,
-  now: Ticks,
-  edit shortlist: Heap<Standing>,
-  edit moves: List<Move>,
-) {
-  claim only_parks_fairly(old self, self, old moves, moves, now)
-  claim keeps_moves_true(old self, self, old moves, moves, now)
-  claim @has_room_for(waiter) or (@is_kept_out(waiter, now) and identical(@waiting, old @waiting))
-  claim dates_waits(old self, self, now) and keeps_all_stays(old self, self, now)
-
-  leavers = @choose_leavers(waiter, now, edit shortlist) else return
-  for at, leaver in leavers {
-    invariant @running.size == old @running.size - at
-    invariant @demand == old @demand - leavers[..at].sum(standing => standing.estimate)
-    invariant only_parks_fairly(old self, self, old moves, moves, now)
-    invariant keeps_moves_true(old self, self, old moves, moves, now)
-    invariant dates_waits(old self, self, now) and keeps_all_stays(old self, self, now)
-
-    @park(leaver.job, :rotate_out, now, edit moves)
-  }
-}
-
+// The jobs that have to be rotated out to let the waiter in, or none if it can't come in.
+//
 // One review may let thousands in, so it can't search the running jobs for each. `shortlist` has
 // the candidates that its last search found and that haven't left. They're the lightest of the jobs
 // that may be rotated out, so there's no need to search again while they make enough room.
@@ -256,21 +235,54 @@ fn Scheduler.choose_leavers(
     return shortlisted
   }
 
-  candidates = @running.filter_map((_, standing) => if @may_displace(waiter, standing, now) {
-    standing
-  } else {
-    none
-  })
-
-  prove candidates == @running.values().filter(standing => not @is_safe_from(standing, waiter, now))
-  if candidates.size < @running.size and candidates.sum(standing => standing.estimate) < needed {
-    return none
+  var candidates = @displaceable_by(waiter, now)
+  if candidates.sum(standing => standing.estimate) >= needed {
+    // A job with no estimate frees nothing, and each later choice would have to pass over it.
+    candidates.retain(standing => standing.estimate > 0)
+    prove candidates.sum(standing => standing.estimate) >= needed
+  } else if candidates.size < @running.size {
+    return none  // It wouldn't fit, and it couldn't run alone either.
   }
 
   shortlist = priority.lightest_first(candidates)
   priority.choose_to_park(edit shortlist, needed)
 }
 
+fn Scheduler.displaceable_by(self, waiter: Standing, now: Ticks) -> List<Standing> {
+  claim result == @running.values().filter(standing => not @is_safe_from(standing, waiter, now))
+
+  // `values()` would first copy every running job, though often only a few may be displaced.
+  @running.filter_map((_, standing) => if @may_displace(waiter, standing, now) {
+    standing
+  } else {
+    none
+  })
+}
+
+fn Scheduler.rotate_out(edit self, leavers: [Standing], now: Ticks, edit moves: List<Move>) {
+  proved require every leaver in leavers {
+    @running.get(leaver.job) == leaver and not @is_in_any_stay(leaver, now)
+  }
+
+  claim @running.size == old @running.size - leavers.size
+  claim @demand == old @demand - leavers.sum(standing => standing.estimate)
+  claim only_parks_fairly(old self, self, old moves, moves, now)
+  claim keeps_moves_true(old self, self, old moves, moves, now)
+  claim dates_waits(old self, self, now) and keeps_all_stays(old self, self, now)
+
+  for at, leaver in leavers {
+    invariant @running.size == old @running.size - at
+    invariant @demand == old @demand - leavers[..at].sum(standing => standing.estimate)
+    invariant only_parks_fairly(old self, self, old moves, moves, now)
+    invariant keeps_moves_true(old self, self, old moves, moves, now)
+    invariant dates_waits(old self, self, now) and keeps_all_stays(old self, self, now)
+
+    @park(leaver.job, :rotate_out, now, edit moves)
+  }
+}
+
+// A waiter may displace the jobs that it outranks, or any if it's overdue. Even an overdue job
+// can't cut a stay short.
 fn Scheduler.may_displace(self, waiter: Standing, standing: Standing, now: Ticks) -> Bool {
   @may_rotate_out(standing, now)
     and (@is_overdue(waiter, now) or priority.outranks(waiter, standing, now, @stay))

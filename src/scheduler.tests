@@ -72,6 +72,14 @@ test "a job with no sample doesn't make way for one that fits beside it" {
   expect scheduler.decisions(1_000_000) == "rotate_out 1, bring_back 0"
 }
 
+test "a job with no estimate is passed over only once" {
+  scheduler = scheduler_with([(0, 1), (50, 100), (50, 200)])
+  waiter = Standing { job: 3, importance: 1000, since: 0, estimate: 50 }
+  var shortlist = Heap<Standing>()
+  expect scheduler.choose_leavers(waiter, 1000, edit shortlist) == [scheduler.running[1]]
+  expect shortlist.into_list() == [scheduler.running[2]]
+}
+
 test "a job that finishes while it's parked doesn't return" {
   var scheduler = scheduler_with([(60, 1), (50, 1)])
   expect scheduler.decisions(1) == "shed 0"
