@@ -234,6 +234,12 @@ fn Kernel.admit_arrivals(edit self, control: Control) {
     } else {
       @enter(arrival.job, :computing)
     }
+
+    // Taken whole, `is_sound` needs the prover's longest search.
+    prove @is_consistent()
+    prove @obeys_scheduler()
+    prove @remembers_return_stays()
+    prove @remembers_start_stays()
   }
 }
 

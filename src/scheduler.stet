@@ -30,6 +30,8 @@ pub type Scheduler {
     @patience == 0 or @by_wait.has(Wait { since: standing.since, job })
   }
   claim every entry in @by_wait.entries() { @waiting.get(entry.key.job)?.since == entry.key.since }
+  // So does the tournament, with or without patience.
+  claim every job: JobId { @by_urgency.jobs.get(job) == @waiting.get(job) }
   claim every method {
     @memory == old @memory and @stay == old @stay and @patience == old @patience
   }
@@ -319,7 +321,7 @@ fn Scheduler.longest_overdue(self, now: Ticks) -> Standing? {
   }
 
   longest = try @by_wait.first()?.key
-  waiter = @waiting[longest.job]
+  waiter = try @waiting.get(longest.job)
   if @is_overdue(waiter, now) { waiter } else { none }
 }
 
@@ -331,9 +333,12 @@ fn Scheduler.most_urgent(edit self, now: Ticks) -> Standing? {
     @waiting.is_empty()
   }
 
-  if @waiting.is_empty() { return none }
-  job = @by_urgency.most_urgent(now) else panic("the tournament has every waiting job")
-  @waiting[job]
+  // So that claim doesn't rest on a check that's made as it runs. Only `leads_until`, which relies
+  // on time never going back, and the depth of the bracket are left out.
+  claim never panics except ["deep recursion", priority.leads_until]
+
+  job = try @by_urgency.most_urgent(now)
+  @waiting.get(job)
 }
 
 fn Scheduler.join_line(edit self, waiter: Standing) {
@@ -360,6 +365,8 @@ fn Scheduler.park(edit self, job: JobId, action: Action, now: Ticks, edit moves:
 
 // Starts a held job, or brings back a parked one.
 fn Scheduler.let_in(edit self, job: JobId, now: Ticks, edit moves: List<Move>) {
+  proved require @waiting.has(job)
+
   standing = @leave_line(job) else panic("only a waiting job is let in")
   action: Action = if standing.last_move == :hold { :start } else { :bring_back }
   @running[job] = Standing { ..standing, since: now, last_move: action }
