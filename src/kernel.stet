@@ -40,7 +40,33 @@ pub data Outcome { jobs: List<JobOutcome>, write_backs: Int, moves: List<Move> }
 pub data ClockOverflow {}
 
 // A long run can make millions of moves, so the outcome has none unless `lists_moves` is true.
-pub fn run(workload: Workload, control: Control, lists_moves: Bool = true) -> Outcome
+// `run_to_end` has the claims that cover every move, listed or not.
+pub fn run(workload: Workload, control: Control, lists_moves: Bool) -> Outcome fails ClockOverflow {
+  claim if succeeds and not lists_moves { result.moves.is_empty() }
+
+  // The moves that are listed keep the same rules.
+  claim if succeeds {
+    respects_return_stays(result.moves, workload.settings.minimum_stay())
+  }
+
+  claim if succeeds {
+    respects_start_stays(result.moves, workload.settings.minimum_stay())
+  }
+
+  claim if succeeds and control is :off { result.moves.is_empty() }
+
+  // References are made in one place, which has to prove that their job is running.
+  claim never uses Cursor.next except [Task.make_references]
+
+  // Every job in the script has an outcome.
+  claim if succeeds { result.jobs.size == workload.jobs.size }
+
+  run_to_end(workload, control, lists_moves).outcome()
+}
+
+// Returns the kernel as the run leaves it. Its `moves` are all that were made, listed or not.
+// Without `inline`, a sweep takes 2% more instructions.
+inline fn run_to_end(workload: Workload, control: Control, lists_moves: Bool) -> Kernel
     fails ClockOverflow {
   // In the whole run, no job is parked until the script's stay has passed since it returned.
   claim if succeeds {
@@ -52,18 +78,16 @@ pub fn run(workload: Workload, control: Control, lists_moves: Bool = true) -> Ou
     respects_start_stays(result.moves, workload.settings.minimum_stay())
   }
 
-  // References are made in one place, which has to prove that their job is running.
-  claim never uses Cursor.next except [Task.make_references]
-
-  // Every job in the script has an outcome.
-  claim if succeeds { result.jobs.size == workload.jobs.size }
-
   // The run without control holds and parks nobody.
   claim if succeeds and control is :off { result.moves.is_empty() }
 
+  claim if succeeds { result.is_sound() and result.has_ended() }
+  claim if succeeds { result.tasks.size == workload.jobs.size }
+  claim if succeeds { (result.listed_moves is not none) == lists_moves }
+
   var kernel = Kernel(workload, lists_moves)
   loop {
-    // Each step relies on this, and has to restore it. It covers every move, listed or not.
+    // Each step relies on this, and has to restore it.
     invariant kernel.is_sound()
     invariant if control is :off { kernel.moves.is_empty() }
 
@@ -79,7 +103,7 @@ pub fn run(workload: Workload, control: Control, lists_moves: Bool = true) -> Ou
     if not kernel.compute(next_event) { kernel.idle_until(next_event else break) }
   }
 
-  kernel.outcome()
+  kernel
 }
 
 type Activity = expected | held(since: Ticks) | computing | faulted(Reference) | loading | finished
@@ -177,8 +201,7 @@ fn Kernel.new(workload: Workload, lists_moves: Bool) -> Kernel {
 }
 
 fn Kernel.outcome(self) -> Outcome {
-  proved require @is_sound() and @ready.is_empty() and @next_event() is none
-  proved require @moves.is_empty() or not @is_review_due
+  proved require @is_sound() and @has_ended()
 
   // No job is left behind.
   claim every task in @tasks { task.activity is :finished }

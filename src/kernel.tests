@@ -1,11 +1,15 @@
 import tasks
 import ./script
 
+pub fn run_with_moves(workload: Workload, control: Control) -> Outcome {
+  run(workload, control, lists_moves: true)
+}
+
 // Scripts are written on one line here, with a semicolon for each line break.
 fn workload(lines: Str) -> Workload { script.parse(lines.replace(";", "\n")) }
 
-fn uncontrolled(lines: Str) -> Outcome { run(workload(lines), :off) }
-fn controlled(lines: Str) -> Outcome { run(workload(lines), :on) }
+fn uncontrolled(lines: Str) -> Outcome { run_with_moves(workload(lines), :off) }
+fn controlled(lines: Str) -> Outcome { run_with_moves(workload(lines), :on) }
 
 fn Outcome.finishes(self) -> List<Ticks> { @jobs.map(job => job.finished_at) }
 

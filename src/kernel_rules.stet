@@ -143,6 +143,10 @@ spec fn Kernel.will_fill_empty_machine(self) -> Bool {
   @scheduler.waiting.is_empty() or not @scheduler.running.is_empty() or @is_review_due
 }
 
+spec fn Kernel.has_ended(self) -> Bool {
+  @ready.is_empty() and @next_event() is none and (@moves.is_empty() or not @is_review_due)
+}
+
 // These three say that there's nothing more of one kind to do at this tick.
 
 spec fn Kernel.no_arrival_is_due(self) -> Bool {

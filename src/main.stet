@@ -34,7 +34,7 @@ fn simulate_script(text: Str, options: Options) -> Text {
   for assignment in options.set { apply_override(edit workload.settings, assignment) }
   if workload.jobs.is_empty() { fail NoJobs {} }
 
-  uncontrolled = kernel.run(workload, :off)
+  uncontrolled = kernel.run(workload, :off, lists_moves: false)
   controlled = kernel.run(workload, :on, lists_moves: options.moves)
   comparison = report.comparison(workload, uncontrolled, controlled)
   if options.moves { report.moves(workload, controlled) + "\n" + comparison } else { comparison }

@@ -4,7 +4,7 @@
 // whatever it needs. It shares only the types of its input and output with the real one.
 import random
 import tasks
-import ./kernel { Control, JobOutcome, Outcome }
+import ./kernel { Control, JobOutcome, Outcome, run_with_moves }
 import ./decisions { Action, Move }
 import ./pages { Access, Reference }
 import ./program { Span, Step }
@@ -339,7 +339,7 @@ fn distant_span(edit rng: random.Rng, size: Int) -> Span {
 
 test "the kernel matches the model" (seed: Int, control: Control) {
   (workload, references) = drawn_workload(seed)
-  expect kernel.run(workload, control) == modeled(workload, references, control)
+  expect run_with_moves(workload, control) == modeled(workload, references, control)
 }
 
 test "it matches wherever the pages are, and a few references take little real memory" (
@@ -348,7 +348,7 @@ test "it matches wherever the pages are, and a few references take little real m
 ) {
   (workload, references) = drawn_workload(seed, is_sparse: true)
   limits = tasks.Limits { memory: 4 << 20 }
-  outcome = tasks.isolated(limits, () => kernel.run(workload, control))
+  outcome = tasks.isolated(limits, () => run_with_moves(workload, control))
   expect outcome == modeled(workload, references, control)
 }
 
@@ -356,7 +356,7 @@ test "it matches on fixed workloads, which have no sizes, and park and return of
   var moves = List<Move>()
   for seed in 0..200 {
     (workload, references) = drawn_workload(seed)
-    outcome = kernel.run(workload, :on)
+    outcome = run_with_moves(workload, :on)
     expect outcome == modeled(workload, references, :on)
     moves.extend(outcome.moves)
   }
@@ -386,14 +386,14 @@ fn drawn_stream(seed: Int) -> (Workload, List<List<Reference>>) {
 
 test "it matches while jobs keep arriving" (seed: Int, control: Control) {
   (workload, references) = drawn_stream(seed)
-  expect kernel.run(workload, control) == modeled(workload, references, control)
+  expect run_with_moves(workload, control) == modeled(workload, references, control)
 }
 
 test "it matches on fixed streams, which often displace a job that has no sample" {
   var displaced = 0
   for seed in 0..60 {
     (workload, references) = drawn_stream(seed)
-    outcome = kernel.run(workload, :on)
+    outcome = run_with_moves(workload, :on)
     expect outcome == modeled(workload, references, :on)
     displaced += outcome.moves.count(move => move.action is :rotate_out and move.estimate == 0)
   }
@@ -416,14 +416,14 @@ fn drawn_with_sizes(seed: Int, is_stream: Bool = false) -> (Workload, List<List<
 
 test "it matches when jobs have sizes" (seed: Int, is_stream: Bool) {
   (workload, references) = drawn_with_sizes(seed, is_stream)
-  expect kernel.run(workload, :on) == modeled(workload, references, :on)
+  expect run_with_moves(workload, :on) == modeled(workload, references, :on)
 }
 
 test "it matches on fixed workloads with sizes, which make every kind of move often" {
   var moves = List<Move>()
   for seed in 0..300 {
     (workload, references) = drawn_with_sizes(seed)
-    outcome = kernel.run(workload, :on)
+    outcome = run_with_moves(workload, :on)
     expect outcome == modeled(workload, references, :on)
     moves.extend(outcome.moves)
   }
@@ -432,7 +432,8 @@ test "it matches on fixed workloads with sizes, which make every kind of move of
 }
 
 test "sizes never change the run without control" (seed: Int) {
-  expect kernel.run(drawn_with_sizes(seed).0, :off) == kernel.run(drawn_workload(seed).0, :off)
+  expect run_with_moves(drawn_with_sizes(seed).0, :off)
+    == run_with_moves(drawn_workload(seed).0, :off)
 }
 
 // Makes some jobs far more important, so that patience has something to overrule.
@@ -453,16 +454,16 @@ fn Workload.with_patience(self, patience: Int) -> Workload {
 
 test "it matches with patience" (seed: Int, is_stream: Bool) {
   (workload, references) = drawn_with_patience(seed, is_stream)
-  expect kernel.run(workload, :on) == modeled(workload, references, :on)
+  expect run_with_moves(workload, :on) == modeled(workload, references, :on)
 }
 
 test "it matches on fixed workloads with patience, which often changes the moves" {
   var changed = 0
   for seed in 0..300 {
     (workload, references) = drawn_with_patience(seed)
-    outcome = kernel.run(workload, :on)
+    outcome = run_with_moves(workload, :on)
     expect outcome == modeled(workload, references, :on)
-    changed += Int(outcome.moves != kernel.run(workload.with_patience(0), :on).moves)
+    changed += Int(outcome.moves != run_with_moves(workload.with_patience(0), :on).moves)
   }
 
   expect changed > 100
@@ -470,19 +471,19 @@ test "it matches on fixed workloads with patience, which often changes the moves
 
 test "patience never changes the run without control" (seed: Int, is_stream: Bool) {
   (workload, _) = drawn_with_patience(seed, is_stream)
-  expect kernel.run(workload, :off) == kernel.run(workload.with_patience(0), :off)
+  expect run_with_moves(workload, :off) == run_with_moves(workload.with_patience(0), :off)
 }
 
 test "listing the moves changes nothing else" (seed: Int, is_stream: Bool) {
   (workload, _) = drawn_with_patience(seed, is_stream)
   expect kernel.run(workload, :on, lists_moves: false)
-    == Outcome { ..kernel.run(workload, :on), moves: [] }
+    == Outcome { ..run_with_moves(workload, :on), moves: [] }
 }
 
 test "the longest patience is the same as none" (seed: Int) {
   (workload, _) = drawn_with_patience(seed)
-  expect kernel.run(workload.with_patience(Int.max_value()), :on)
-    == kernel.run(workload.with_patience(0), :on)
+  expect run_with_moves(workload.with_patience(Int.max_value()), :on)
+    == run_with_moves(workload.with_patience(0), :on)
 }
 
 // Adds many short jobs and room for several, so that one review often moves a number of them.
@@ -513,16 +514,16 @@ fn drawn_crowd(seed: Int) -> (Workload, List<List<Reference>>) {
 test "it matches in a crowd" (seed: Int) {
   set_time_limit(120s)
   (workload, references) = drawn_crowd(seed)
-  expect kernel.run(workload, :on) == modeled(workload, references, :on)
+  expect run_with_moves(workload, :on) == modeled(workload, references, :on)
 }
 
 // The words of the whole report. Its ticks are given as if the clock had been `delay` behind.
 fn report_with_delay(workload: Workload, delay: Int) -> List<List<Text>> {
   var delayed = copy workload
   for edit job in delayed.jobs { job.arrives += delay }
-  controlled = kernel.run(delayed, :on)
+  controlled = run_with_moves(delayed, :on)
   text = report.moves(delayed, controlled)
-    + report.comparison(delayed, kernel.run(delayed, :off), controlled)
+    + report.comparison(delayed, run_with_moves(delayed, :off), controlled)
   text.lines().map(line => {
     var words = line.words().map(word => word.replace(",", ""))
     for at, edit word in words {
@@ -569,7 +570,7 @@ fn modeled_warning(workload: Workload, references: [List<Reference>]) -> List<Te
 }
 
 fn lines_after_tables(workload: Workload) -> List<Text> {
-  text = report.comparison(workload, kernel.run(workload, :off), kernel.run(workload, :on))
+  text = report.comparison(workload, run_with_moves(workload, :off), run_with_moves(workload, :on))
   lines = text.lines()
   last_row = lines.find_where(line => line.starts_with("processor busy")) else panic("no totals")
   lines[last_row + 1..].map(line => "{line}")
