@@ -309,7 +309,7 @@ Also only tested:
 - That delaying every arrival changes only the ticks that are printed.
 
 On generated workloads, with and without sizes, patience and a stream of arrivals, every time, count and
-decision has to match a plain tick-by-tick model (src/model.tests). On those with no stream or patience,
+decision has to match a plain tick-by-tick model (src/model/). On those with no stream or patience,
 so does the warning's text.
 
 Starvation is only tested too. On generated mixes, each long job, held or parked, has to run again within
