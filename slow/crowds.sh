@@ -2,13 +2,7 @@
 # Runs crowds that rotate often, at full size. It takes a few minutes, so the gate leaves it out:
 #   stet build && PROGRAM=tmp/main slow/crowds.sh
 set -e
-
-# Prints COUNT jobs of seven importances, which each sweep 100 pages ROUNDS times.
-crowd() {
-  for job in $(seq "$1"); do
-    printf 'job j%s importance %s\nrepeat %s\nread 0-99\nend\n' "$job" $((1 + job % 7 * 100)) "$2"
-  done
-}
+. "$(dirname "$0")/../test/jobs.sh"
 
 # Checks a report's mean completion with control, and the total of its times parked.
 expect_figures() {
@@ -17,7 +11,8 @@ expect_figures() {
 }
 
 large_crowd() {
-  crowd 10000 100 | timeout 60 "$PROGRAM" --set memory=100000 --set stay=100000 "$@"
+  sweeping_jobs 10000 100 100 "$seven_importances" |
+    timeout 60 "$PROGRAM" --set memory=100000 --set stay=100000 "$@"
 }
 
 large_crowd --set patience=200000 | expect_figures '4860631737 18650715'
@@ -25,7 +20,8 @@ large_crowd | expect_figures '3730755637 33450979'
 
 # The README's rule of thumb for `stay`, and what a quarter of it costs.
 small_crowd() {
-  crowd 40 100000 | "$PROGRAM" --set memory=2000 --set patience=20000 --set stay="$1" |
+  sweeping_jobs 40 100000 100 "$seven_importances" |
+    "$PROGRAM" --set memory=2000 --set patience=20000 --set stay="$1" |
     grep -qE "^mean completion +19,999,999,026 +$2\$" || { echo "stay $1: expected $2"; exit 1; }
 }
 

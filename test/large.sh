@@ -1,14 +1,10 @@
 #!/bin/sh
 # Runs the built program on a large memory, on many jobs, and on the highest page there is.
 set -e
+. "$(dirname "$0")/jobs.sh"
 
 expect_line() {
   grep -qE -- "$1" out || { echo "expected '$1', but got: $(tail -n 6 out)"; exit 1; }
-}
-
-# Prints COUNT jobs that each sweep pages 0 to LAST, ROUNDS times.
-sweeps() {
-  for job in $(seq "$1"); do printf 'job j%s\nrepeat %s\nread 0-%s\nend\n' "$job" "$3" "$2"; done
 }
 
 # Without control, every reference of these workloads faults. With it, at most a fifth do.
@@ -17,10 +13,10 @@ expect_cure() {
   tr -d , < out | awk '/^page faults/ { exit !($4 * 5 <= $3) }' || { tail -n 6 out; exit 1; }
 }
 
-sweeps 4 299999 25 | "$PROGRAM" --set memory=1000000 --set sample=100000 > out
+sweeping_jobs 4 25 300000 | "$PROGRAM" --set memory=1000000 --set sample=100000 > out
 expect_cure 30,000,000
 
-sweeps 1000 99 100 | "$PROGRAM" --set memory=1000 > out
+sweeping_jobs 1000 100 100 | "$PROGRAM" --set memory=1000 > out
 expect_cure 10,000,000
 
 printf 'job sparse\nread 0 4294967295 0\n' | "$PROGRAM" --set memory=9223372036854775807 > out
@@ -34,11 +30,11 @@ seq 20000 | awk '{ print "job j" $1; print "read 0 4294967295 0 4294967295" }' |
 expect_line '^Warning: 20,000 of 20,000 jobs thrashed with too low an estimate\.$'
 expect_line '^Worst is j1: pages used 2, largest estimate 0, faults 4\.$'
 
-sweeps 2 999999 2 | "$PROGRAM" --set memory=500000 > out
+sweeping_jobs 2 2 1000000 | "$PROGRAM" --set memory=500000 > out
 expect_line '^Worst is j1: pages used 1,000,000, largest estimate 1,600, faults 2,000,000\.$'
 
 # With true sizes, these jobs run ten at a time and read each page once.
-sweeps 1000 99 100 | "$PROGRAM" --set memory=1000 --set size=100 --set stay=100000000 > out
+sweeping_jobs 1000 100 100 | "$PROGRAM" --set memory=1000 --set size=100 --set stay=100000000 > out
 expect_line '^page faults +10,000,000 +100,000$'
 
 # With the largest size, every job but the first is held, and then runs alone.

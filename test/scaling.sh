@@ -4,15 +4,7 @@
 # Each case makes the same number of references with 100 jobs and with 10,000, and moves jobs about
 # as often. The limit goes by the small crowd's time, so it doesn't depend on the machine.
 set -e
-
-# Prints COUNT jobs that each sweep their pages ROUNDS times. IMPORTANCE and PAGES are awk
-# expressions in the job's number, i.
-crowd() {
-  seq "$1" | awk "{
-    i = \$1
-    printf \"job j%d importance %d\nrepeat $2\nwrite 0-%d\nend\n\", i, $3, ($4) - 1
-  }"
-}
+. "$(dirname "$0")/jobs.sh"
 
 # The machine has FRAMES frames for each job, and a stay lasts for only a few of each job's faults.
 run() {
@@ -25,8 +17,8 @@ run() {
 expect_scaling() {
   importance=$1 pages=$2 frames=$3
   shift 3
-  crowd 100 3000 "$importance" "$pages" > crowd100
-  crowd 10000 30 "$importance" "$pages" > crowd10000
+  sweeping_jobs 100 3000 "$pages" "$importance" write > crowd100
+  sweeping_jobs 10000 30 "$pages" "$importance" write > crowd10000
 
   start=$(date +%s%N)
   run 100 "$frames" 0 "$@"
@@ -37,8 +29,8 @@ expect_scaling() {
   }
 }
 
-expect_scaling '1 + i % 7 * 100' 10 1
-expect_scaling '1 + i % 7 * 100' 10 1 --set patience=1
+expect_scaling "$seven_importances" 10 1
+expect_scaling "$seven_importances" 10 1 --set patience=1
 expect_scaling '1000 + i * 7919 % 10007' '5 + i % 11' 1
 expect_scaling '1000 + i * 7919 % 10007' '5 + i % 11' 5 --set patience=1
 expect_scaling 1 10 5 --set size=10
