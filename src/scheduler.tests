@@ -239,66 +239,92 @@ test "a job with no sample makes way for an overdue one only if that has to run 
 type FewPages = Int where 0 <= it <= 12
 type LowImportance = Int where 1 <= it <= 2
 type FewJobs = List<(FewPages, LowImportance)> where 1 <= it.size <= 4
+type AnyJobs = List<(FewPages, Importance)> where 1 <= it.size <= 4
+type FewTicks = Int where 1 <= it <= 12
+
+// How the scheduler learns a job's pages.
+type Source = by_sample | by_size
+
+fn Scheduler.arrive(
+  edit self,
+  job: JobId,
+  pages: FewPages,
+  importance: Importance,
+  source: Source,
+  now: Ticks,
+) {
+  match source {
+    :by_size => _ = @admit(job, importance, pages, now)
+    :by_sample => {
+      expect @admit(job, importance, size: 0, now) is none
+      @set_estimate(job, pages)
+    }
+  }
+}
+
+type Longest {
+  absence: Int = 0,  // since a long job was last running after a review
+  wait: Int = 0,     // of any job, since it was held or last parked
+}
+
+// The long jobs arrive at tick 0 and never finish. At every tick, a short job arrives that lasts
+// for two, and there's a review.
+fn longest_in_stream(
+  take scheduler: Scheduler,
+  long: [(FewPages, Importance)],
+  short: [(FewPages, Importance)],
+  source: Source,
+  ticks: Ticks,
+) -> Longest {
+  var longest = Longest {}, last_ran = List.filled(long.size, 0)
+  for job, (pages, importance) in long { scheduler.arrive(job, pages, importance, source, 0) }
+
+  for now in 0..ticks {
+    newcomer = long.size + now
+    (pages, importance) = short[now % short.size]
+    scheduler.arrive(newcomer, pages, importance, source, now)
+    if now >= 2 { scheduler.retire(newcomer - 2) }
+
+    _ = scheduler.review(now)
+    for job in 0..long.size {
+      if scheduler.running.has(job) { last_ran[job] = now }
+      longest.absence = max(longest.absence, now - last_ran[job])
+    }
+
+    for _, waiter in scheduler.waiting { longest.wait = max(longest.wait, now - waiter.since) }
+  }
+
+  longest
+}
+
+// Runs with no patience, and checks that no long job is starved.
+fn expect_no_starvation(long: FewJobs, short: FewJobs, source: Source) {
+  // One job is at most 24 times as heavy as another. So once a job has been out for 24 rounds of
+  // stays, no other can overtake it twice in the next.
+  stay = 3
+  limit = 25 * long.size * (stay + 1)
+  longest = longest_in_stream(Scheduler(10, stay), widened(long), widened(short), source, 2 * limit)
+  expect longest.absence <= limit
+}
+
+fn widened(jobs: FewJobs) -> List<(FewPages, Importance)> {
+  jobs.map(((pages, importance)) => (pages, Importance(importance)))
+}
 
 test "every long job gets to run, whatever short jobs keep arriving" (
   long: FewJobs,
   short: FewJobs,
 ) {
-  // One job is at most 24 times as heavy as another. So once a job has been out for 24 rounds of
-  // stays, no other can overtake it twice in the next.
-  stay = 3
-  longest_wait = 25 * long.size * (stay + 1)
-
-  var scheduler = Scheduler(10, stay), last_ran = List.filled(long.size, 0)
-  for job, (estimate, importance) in long {
-    expect scheduler.admit(job, importance, size: 0, now: 0) is none
-    scheduler.set_estimate(job, estimate)
-  }
-
-  for now in 0..2 * longest_wait {
-    // A short job arrives at every tick, and lasts for two.
-    newcomer = long.size + now
-    (estimate, importance) = short[now % short.size]
-    expect scheduler.admit(newcomer, importance, size: 0, now) is none
-    scheduler.set_estimate(newcomer, estimate)
-    if now >= 2 { scheduler.retire(newcomer - 2) }
-
-    _ = scheduler.review(now)
-    for job in 0..long.size {
-      if scheduler.running.has(job) { last_ran[job] = now }
-      expect now - last_ran[job] <= longest_wait
-    }
-  }
+  expect_no_starvation(long, short, :by_sample)
 }
 
+// A short job that fits starts at once, ahead of all that wait.
 test "every held job starts and gets to run again, whatever sizes keep arriving" (
   long: FewJobs,
   short: FewJobs,
 ) {
-  // The bound is the one above, since a held job waits in the same line.
-  stay = 3
-  longest_wait = 25 * long.size * (stay + 1)
-
-  var scheduler = Scheduler(10, stay), last_ran = List.filled(long.size, 0)
-  for job, (size, importance) in long { _ = scheduler.admit(job, importance, size, 0) }
-
-  for now in 0..2 * longest_wait {
-    // A short job that fits starts at once, ahead of all that wait.
-    newcomer = long.size + now
-    (size, importance) = short[now % short.size]
-    _ = scheduler.admit(newcomer, importance, size, now)
-    if now >= 2 { scheduler.retire(newcomer - 2) }
-
-    _ = scheduler.review(now)
-    for job in 0..long.size {
-      if scheduler.running.has(job) { last_ran[job] = now }
-      expect now - last_ran[job] <= longest_wait
-    }
-  }
+  expect_no_starvation(long, short, :by_size)
 }
-
-type FewTicks = Int where 1 <= it <= 12
-type AnyJobs = List<(FewPages, Importance)> where 1 <= it.size <= 4
 
 test "whatever the importance, no wait outlasts the patience by more than a stay for each job" (
   long: AnyJobs,
@@ -306,19 +332,8 @@ test "whatever the importance, no wait outlasts the patience by more than a stay
   patience: FewTicks,
   stay: FewTicks,
 ) {
-  // There's a review at every tick. The short jobs that are ahead soon leave by themselves.
-  longest_wait = patience + long.size * stay + 2
-
-  var scheduler = Scheduler(10, stay, patience)
-  for job, (size, importance) in long { _ = scheduler.admit(job, importance, size, 0) }
-
-  for now in 0..3 * longest_wait {
-    newcomer = long.size + now
-    (size, importance) = short[now % short.size]
-    _ = scheduler.admit(newcomer, importance, size, now)
-    if now >= 2 { scheduler.retire(newcomer - 2) }
-
-    _ = scheduler.review(now)
-    expect scheduler.waiting.all((_, waiter) => now - waiter.since <= longest_wait)
-  }
+  // The short jobs that are ahead soon leave by themselves.
+  limit = patience + long.size * stay + 2
+  scheduler = Scheduler(10, stay, patience)
+  expect longest_in_stream(scheduler, long, short, :by_size, 3 * limit).wait <= limit
 }
