@@ -1,14 +1,132 @@
 # Who Sits Out
 
-When too many jobs run at once, they steal one another's memory, and the machine does nothing but
-page. `sitout` runs scripted page references on a simulated kernel twice: as they come, and under a
-medium-term scheduler that estimates each job's working set, parks whole jobs and rotates them back
-in. Then it compares the completion times.
+When too many jobs run at once, they steal one another's memory, and the machine does nothing but move pages
+to and from its disk. That's called *thrashing*. `sitout` shows how much time you'd save if some of the jobs
+sat out for a while.
 
+You describe the jobs in a script, and `sitout` runs them twice on a simulated machine. *Without control*,
+every job runs as soon as it arrives. *With control*, a scheduler estimates how many pages each job has used
+lately, *parks* whole jobs until the rest fit in the memory, and rotates them back in. The report compares
+the two runs.
+
+## A first run
+This is examples/first.jobs. Its two jobs each need 60 pages, and the machine has room for only 100.
+```
+memory 100              # The machine has room for 100 pages.
+
+job slope
+  repeat 500
+    read 0-59           # Pages 0 to 59, in order
+  end
+
+job shade importance 2
+  repeat 500
+    read 0-49
+    write 50-59
+  end
+```
+Build the program and run the script, from the top of the project:
 ```
 stet build -o tmp/sitout
-tmp/sitout examples/terrain.jobs
+tmp/sitout examples/first.jobs
 ```
+```
+ticks to complete  without control  with control  speedup  times parked  ticks out
+slope                    3,249,451       105,102   30.92x             1     30,150
+shade                    3,249,501        72,502   44.82x             0          0
+
+whole machine      without control  with control
+mean completion          3,249,476        88,802
+all done at tick         3,249,501       105,102
+page faults                 60,000           868
+pages written out            4,990            50
+processor busy                1.8%         57.1%
+```
+Time is counted in *ticks*. A job's read or write of a page is a *reference*, and takes one tick. The memory
+is made of *frames*, which hold one page each. A reference to a page that has no frame is a *page fault*, and
+the job then waits for the disk, which by default takes 50 ticks for each page.
+
+A job's time runs from its arrival to its finish. Here the scheduler parked slope once, for 30,150 ticks,
+and both jobs were done over 30 times sooner. To see its decisions, add `--moves`, and the report begins:
+```
+  tick  job    move      its pages  running pages
+42,352  slope  parked           60      60 of 100
+72,502  slope  returned         60      60 of 100
+```
+
+## Running it
+```
+tmp/sitout [--moves] [--set NAME=VALUE]... [FILE]
+```
+With no file, it reads the script from standard input. `--set` overrides one of the script's settings, as in
+`--set memory=192`. It exits with 1 if the script can't be run, with 2 for a wrong option or a file that
+can't be read, and with 3 if the report can't be written.
+
+## Scripts
+A script has its settings first, and then its jobs. Each job has its own pages, with 32-bit numbers.
+```
+memory 100                     # Settings come first.
+
+job slope importance 3         # Importance is 1 unless it's given.
+  repeat 200                   # Repeats can nest.
+    read 0-59 75               # Pages 0 to 59 in order, and then page 75
+    write 20 among 60-69       # 20 pages, each drawn at random
+  end
+
+job shade arrives 5000         # A job arrives at tick 0 unless it says so.
+  read 30000 among 0-79
+
+job relief size 40             # Size, importance and arrives may come in any order.
+  read 5000 among 0-39
+```
+A `#` starts a comment only at the start of a word. So `tile#7` is an ordinary name, and `read 0-9#sheet` is
+refused.
+
+A run begins at its earliest arrival, so arrivals can be copied from a log. "Processor busy" is measured from
+that tick, and later idle time counts. The ticks of moves and "all done at tick" are on the script's clock.
+
+These are the settings. The sections below explain the scheduler's terms.
+
+| Setting | Default | Meaning |
+|-|-|-|
+| `memory` | 256 | Frames in the machine |
+| `disk` | 50 | Ticks to read or write a page. A reference takes one tick. |
+| `slice` | 100 | References in one turn on the processor |
+| `sample` | 200 | A job's own references between samples of its reference bits |
+| `window` | 8 | Samples for which a page counts as used lately, from 1 to 8 |
+| `review` | 2000 | Ticks after a review before a sample prompts the next |
+| `stay` | 8 × memory × disk | Ticks for which a job that has returned keeps its place, and one that was held isn't rotated out |
+| `seed` | 1 | For random references |
+| `size` | 0 | Pages, for the jobs that give no size of their own. 0 means none. |
+| `patience` | 0 | Ticks of waiting after which a held or parked job is overdue. 0 means no limit. |
+
+## How it works
+The simulated kernel has one processor, on which the jobs take turns, and one disk. When no frame is free,
+it takes one from any job, by the clock algorithm.
+
+**Estimates.** Every page has a byte of history, which a reference marks. After every `sample` of a job's
+references, the kernel takes a *sample*, which counts the pages that the job used in its last `window` such
+intervals. That count is the job's *estimate*, unless the job has a size (see Sizes). A job *fits* if its
+estimate plus the running jobs' estimates is at most the memory, however many frames are free.
+
+**Priorities.** A job's *weight* is its importance divided by its estimate. A job with no size and no sample
+yet is weighed as one page. The jobs that sit out wait in one *line*, and each one's *urgency* is its weight
+times its time out.
+
+**Reviews.** The scheduler parks jobs and brings them back at a *review*. A job that finishes prompts one,
+and so does a sample if `review` ticks have passed since the last review, or since the run began.
+1. If the running jobs' estimates exceed the memory, that's an *overload*, and the lightest are parked. A
+   parked job gives up all its frames, and the pages that it has changed are written out.
+2. Any jobs that have waited too long come in (see Patience). If one can't, the review ends.
+3. The most urgent waiting job comes in if it fits or would run alone. To make room, it may have jobs
+   *rotated out*, which parks them, if their weight times `stay` is below its urgency. This repeats until one
+   can't come in.
+
+**Stays.** A job that has returned keeps its place for a *stay* of at least `stay` ticks, so that paging it
+back in isn't wasted. With no patience, of two equal-sized jobs that can't share the machine, one that's three
+times as important stays in three times as long.
+
+This is the report for examples/terrain.jobs, whose six jobs want more than twice the memory:
 ```
 ticks to complete  without control  with control  speedup  times parked  ticks out
 flood-map               30,377,316       402,118   75.54x             0          0
@@ -25,24 +143,13 @@ page faults                514,497         2,743
 pages written out           91,463           303
 processor busy                2.4%         86.4%
 ```
-A job's time runs from its arrival to its finish. Control doesn't help everyone: the thumbnail used
-to have the processor to itself, while the others queued for the disk. If jobs keep arriving at a busy
-machine, control can be far slower than none (see A stream of arrivals).
-
-A run begins at its earliest arrival, so arrivals can be copied from a log. "Processor busy" is measured from
-that tick, which also counts as the last review, and later idle time counts. The ticks of moves and "all done
-at tick" are on the script's clock.
-
-`--moves` also lists each decision, and `--set` overrides one of the script's settings:
-```
-tmp/sitout examples/terrain.jobs --moves --set memory=192 --set stay=50000
-```
-With no file, it reads standard input. It exits with 1 if the script can't be run, with 2 for a wrong
-option or a file that can't be read, and with 3 if the report can't be written.
+Control doesn't help everyone. Without it, the thumbnail has the processor to itself while the others queue
+for the disk.
 
 ## Sizes
-A job with no size starts at once, so arrivals can swamp the machine before they're sampled. If you know
-roughly how many pages a job needs, say so on its line. These are the jobs of examples/sizes.jobs:
+A job with no size starts at once, however full the machine is, so arrivals can swamp it before they're
+sampled. If you know roughly how many pages a job needs, say so on its line. These are the jobs of
+examples/sizes.jobs:
 ```
 job dem size 200
 job slope size 100
@@ -78,15 +185,7 @@ Sizes never change the run without control. With control:
 
 **A wrong size can cost time, and even true ones don't always beat the run without control.** With
 `size 57`, thumb is held and takes 36,125 ticks. And with the true sizes above, mean completion is 27,717
-with control and 22,490 without. They help most with a stream of arrivals.
-
-## A stream of arrivals
-**If jobs keep arriving at a busy machine, control can be far slower than none.** A job with no size starts at
-once, so a stream of them can outrun the machine, and with no patience a light job may then be out until the
-arrivals stop. Control can itself start such a backlog, since returns fill the memory that the next arrival
-needs. Take one job that sweeps 250 pages 3,000 times, and 300 jobs that arrive 12,000 ticks apart and each
-sweep 100 pages 50 times. Mean completion is 29,372 without control and 3,029,274 with it. True sizes cut
-that to 213,970.
+with control and 22,490 without. Sizes help most with a stream of arrivals, which is described below.
 
 ## Patience
 Importance can keep a job out for as long as its rival runs. In examples/patience.jobs, with
@@ -116,9 +215,30 @@ flood-map from 402,118 ticks to 798,429.
 **Patience doesn't cut a stay short, so a wait can outlast it.** A job that returned or started less than
 `stay` ticks ago isn't rotated out. If an overdue job doesn't fit beside such jobs, it waits for a review
 at which it does, and the whole line waits behind it. Each overdue job that's ahead can add another stay.
-So for a tight cap, lower `stay` too.
+So for a tight cap, lower `stay` too, but first read what a low one costs, below.
 
-**But too low a `stay` brings the thrashing back, and no warning appears.** It isn't enough for a stay to be
+## When control does badly
+### Large jobs
+A sample can't count more than `sample` × `window` pages, which by default is 1,600 whatever the memory. So
+**raise `sample` for large jobs**, until that product covers a pass over their pages.
+
+Giving their sizes isn't always enough, since a size that a sample could confirm lapses, even if it's true.
+Take four jobs that each repeat `write 0-999` and `read 3000 among 0-9` 200 times, in `memory 2000`. Their
+mean completion is 25,671,103 with `size 1000`, and 4,120,713 with `sample 500`.
+
+Don't raise `sample` more than you need to, since a longer one finds an overload later. With `sample 12500`,
+2,000 jobs that each sweep 100 pages 100 times in 100,000 frames take 26 times as long as by default.
+
+### A stream of arrivals
+**If jobs keep arriving at a busy machine, control can be far slower than none.** A job with no size starts at
+once, so a stream of them can outrun the machine, and with no patience a light job may then be out until the
+arrivals stop. Control can itself start such a backlog, since returns fill the memory that the next arrival
+needs. Take one job that sweeps 250 pages 3,000 times, and 300 jobs that arrive 12,000 ticks apart and each
+sweep 100 pages 50 times. Mean completion is 29,372 without control and 3,029,274 with it. True sizes cut
+that to 213,970.
+
+### A low stay
+**Too low a `stay` brings the thrashing back, and no warning appears.** It isn't enough for a stay to be
 much longer than one job takes to page in, since all the running jobs share the disk. **Keep `stay` at least
 4 × `memory` × `disk`**, which is half its default. Take 40 jobs that each sweep 100 pages 100,000 times, with
 `memory 2000` and `patience 20000`. Job number i has importance 1 + (i mod 7) × 100, and one job alone pages
@@ -133,9 +253,10 @@ in within 5,000 ticks.
 | 20,000 | 0.2 | 19,765,149,843 |
 | Without control | | 19,999,999,026 |
 
-The rule of thumb was measured on nine more workloads with that patience, which had 6 to 200 jobs, 256 to
-8,000 frames and a `disk` of 10 to 200. At 4, mean completion was at most 26% longer than with the default
-stay, and at 2 up to 2.2 times as long. Jobs that wrote all their pages gained almost nothing at 1.5.
+A multiple of 4 is only a rule of thumb, and can cost more than it does here. Twelve jobs that repeat
+`write 0-199` 20,000 times, with `memory 1000` and `patience 20000`, take 44% longer with it than by default.
+In other trials, a multiple of 2 took up to 2.2 times as long as the default, and jobs that wrote all their
+pages gained almost nothing from control at 1.5.
 
 ## The warning
 Control can't relieve thrashing that its estimates miss. If that seems to have happened, the report ends
@@ -161,70 +282,9 @@ The worst is the counted job with the most faults, or of equals the earliest in 
 This is a hint by one simple rule, and it isn't always right. Another `sample` may not help, and the lack
 of a warning doesn't show that the estimates were good.
 
-## Scripts
-```
-memory 100                     # Settings come first.
-
-job slope importance 3         # Importance is 1 unless it's given.
-  repeat 200                   # Repeats can nest.
-    read 0-59 75               # Pages 0 to 59 in order, and then page 75
-    write 20 among 60-69       # 20 pages, each drawn at random
-  end
-
-job shade arrives 5000         # A job arrives at tick 0 unless it says so.
-  read 30000 among 0-79
-
-job relief size 40             # Size, importance and arrives may come in any order.
-  read 5000 among 0-39
-```
-A `#` starts a comment only at the start of a word. So `tile#7` is an ordinary name, and `read 0-9#sheet` is
-refused.
-
-Each job has its own pages, with 32-bit numbers. Only the pages that it touches take real memory: a few
-bytes each if they're neighbors, or a few hundred if they're far apart, and some 30 more while they have a
-frame. A longer run takes no more, unless `--moves` has to list its moves.
-
-| Setting | Default | Meaning |
-|-|-|-|
-| `memory` | 256 | Frames in the machine |
-| `disk` | 50 | Ticks to read or write a page. A reference takes one tick. |
-| `slice` | 100 | References in one turn on the processor |
-| `sample` | 200 | A job's own references between samples of its reference bits |
-| `window` | 8 | Samples for which a page counts as used lately, from 1 to 8 |
-| `review` | 2000 | Ticks after a review before a sample prompts the next |
-| `stay` | 8 × memory × disk | Ticks for which a job that has returned keeps its place, and one that was held isn't rotated out |
-| `seed` | 1 | For random references |
-| `size` | 0 | Pages, for the jobs that give no size of their own. 0 means none. |
-| `patience` | 0 | Ticks of waiting after which a held or parked job is overdue. 0 means no limit. |
-
-A sample can't count more than `sample` × `window` pages, so **raise `sample` for large jobs**, until that
-product covers a pass over their pages, or give their sizes. `stay` should be at least 4 × `memory` × `disk`
-(see Patience).
-
-The default `sample` doesn't grow with the memory, so by default no sample counts over 1,600 pages. A longer
-one has a cost too, since it finds an overload later: 2,000 jobs of 100 pages in 100,000 frames are 23 times
-slower with `sample 12500`.
-
-## How it works
-The kernel has one round-robin processor, one paging disk, and a clock that replaces any job's pages.
-Every page has a byte of history, which a reference marks and each sample shifts. A job's estimate is
-the number of its pages whose history isn't zero, or its size if that's larger and hasn't lapsed. A job
-*fits* if its estimate plus the running jobs' estimates is at most the memory, however many frames are free.
-
-A job's *weight* is its importance divided by its estimate, and a held or parked job's *urgency* is its
-weight times its time out. A job with no size and no sample yet is weighed as one page. At a review, which
-a sample or a finished job prompts:
-1. If the running jobs' estimates exceed the memory, the lightest are parked. A parked job gives up
-   all its frames, and its dirty pages are written out.
-2. Any overdue jobs come in, as Patience describes. If one can't, the review ends.
-3. The most urgent waiting job starts or returns if it fits. If it doesn't, it may displace jobs whose
-   weight times `stay` is below its urgency. This repeats until one can't come in.
-
-So with no patience, of two equal-sized jobs that can't share the machine, one that's three times as
-important stays in three times as long.
-
-It simulates about 200 million references a second in sweeps, half that at random, and 15 million if they
-all fault or are scattered over a large memory. A review may look through the running jobs, and each move
+## Real time and memory
+`sitout` simulates about 200 million references a second in sweeps, half that at random, and 15 million if
+they all fault or are scattered over a large memory. A review may look through the running jobs, and each move
 takes up to a microsecond or two. These times are for 10,000 jobs that each sweep 100 pages 100 times, with
 `memory 100000`, on a shared machine whose speed varied:
 
@@ -238,82 +298,110 @@ takes up to a microsecond or two. These times are for 10,000 jobs that each swee
 **So a crowd is still slow if it thrashes under too low a stay,** and slowest if its jobs all differ in
 importance or estimate. slow/crowds.sh runs the middle two, and isn't part of `stet test`.
 
-## What's proved, and what's tested
-Proved of the scheduler, for any estimates that it's given:
-- An arriving job is held exactly when it has a size, and would neither fit nor run alone. Held or not,
-  its size is its estimate.
-- If a review starts a job or brings one back, then at its end the running jobs' estimates fit in the
-  memory, or that job is alone. A job keeps its estimate and its importance while it waits, and when it
-  comes in.
-- A review loses no job and makes none up, and no job is both running and waiting. An arrival, a sample
-  or a finish changes no other job's place, estimate or stay.
-- A review never leaves the machine empty while a job is held or parked.
-- If a review leaves jobs waiting, at least one of them has no room. It wouldn't fit even if every job
-  that it may displace were rotated out. That this is the most urgent one, when none is overdue, is only
-  tested.
-- If a review leaves overdue jobs waiting, the one that has waited longest doesn't fit beside the jobs
-  that came in from the line less than a stay ago. Their importance doesn't come into it.
+Only the pages that a job touches take real memory. They take a few bytes each if they're neighbors, or a few
+hundred if they're far apart, and some 30 more while they have a frame. A longer run takes no more, unless
+`--moves` has to list its moves.
+
+## What's proved, and what's only tested
+What's *proved* holds for every input, and `stet prove --thorough` checks the proofs. What's *only tested*
+has held on the inputs that `stet test --thorough --scripts` tries.
+
+### The three rules of SPEC.md are proved
+1. **A parked job returns only when its estimated pages fit, unless it would run alone.** If a review brings
+   a job back or starts one, then at its end the running jobs' estimates fit in the memory, or that job is
+   alone.
+2. **A job that has just returned keeps its place for a minimum stay.** In any run, with or without `--moves`,
+   no job is parked until a whole stay has passed since it returned.
+3. **Free frames and resident pages always add up to the machine's memory exactly.** Each frame is either
+   free, once, or holds one resident page of one job, and no page has two frames.
+
+These proofs take the settings and the estimates as they're given. Reading the settings and getting the right
+estimates to the scheduler are among the things that are only tested.
+
+### Also proved
+The scheduler, in each decision and for any estimates:
+- An arriving job is held exactly when it has a size, and would neither fit nor run alone. Held or not, its
+  size is its estimate.
+- A job keeps its estimate and its importance while it waits, and when it comes in.
+- A review loses no job and makes none up, and no job is both running and waiting. An arrival, a sample or a
+  finish changes no other job's place, estimate or stay.
+- Whenever any job waits, the scheduler finds a waiting job to consider. A review never leaves the machine
+  empty while a job is held or parked.
+- If a review leaves jobs waiting, at least one of them wouldn't fit even if every job that it may displace
+  were rotated out.
+- If a review leaves overdue jobs waiting, the one that has waited longest doesn't fit beside the jobs that
+  came in from the line less than a stay ago, whatever their importance.
 - No job comes in from the line ahead of an overdue one, unless it has waited longer, or as long and is
   earlier in the script. A wait is counted from the job's hold or latest parking.
 
-Those rules are about one decision at a time, so **no limit on a wait is proved, even with patience**. It's
-only tested that reviews happen when they should, and that a running job's stay is never renewed. So the
-rule that importance never keeps an overdue job out rests partly on tests.
-
-Proved of the kernel, between the steps of any run (src/kernel_rules.stet):
-- It and its scheduler use the memory, the stay and the patience in the settings. Reading those from the
-  script and `--set` is only tested.
-- No job is parked until a whole stay has passed since it returned, or rotated out until one has passed
-  since it started from a hold. The run without control holds and parks nobody.
-- It has each job where the scheduler says that it is, and records each move with its tick. It keeps
-  all of those moves if it's asked to list them, and otherwise none. That only `--moves` asks is only tested.
+The kernel, between the steps of any run:
+- It and its scheduler use the memory, the stay and the patience in the settings.
+- No job is rotated out until a whole stay has passed since it started from a hold.
+- The run without control holds and parks nobody.
+- It has each job where the scheduler says that it is, and records each move with its tick. It keeps all of
+  those moves if it's asked to list them, and otherwise none.
 - A held or parked job holds no frames and makes no references.
-- A running job is queued once for the processor or the disk, or its page is being read. In each turn on
-  the processor, a job makes a reference or finishes. The processor idles only while every running job
-  waits for a busy disk. The order within the queues is only tested.
-- If a run gives an outcome, every job has finished. That each made all its references is only tested.
+- A running job is queued once for the processor or the disk, or its page is being read. In each turn on the
+  processor, a job makes a reference or finishes. The processor idles only while every running job waits for
+  a busy disk.
+- If a run gives an outcome, every job has finished.
 
-Proved of the memory and the histories:
-- Free frames and the page tables' resident pages always add up to the machine's memory exactly.
-- Each frame is either free, once, or holds one resident page of one job. No page has two frames.
-- The tables renumber a job's pages to save space. A page keeps its number, and no other page shares it.
-- A sample counts just the pages that were recorded in its last `window` intervals. That the kernel uses
-  the script's `window`, records each reference, samples on time and passes the count to the scheduler
-  is only tested.
-
-Proved of sizes, for any count that a sample gives: the estimate is the larger of the size and the count
-until the size lapses by the rule above, and then the count. That the kernel applies this to the script's
-sizes is only tested. So are `ticks held` and `measured`, that an overload can park a job that has just
-started, and that sizes change no time or count without control.
-
-Proved of the warning, for any figures that it's given:
-- There is one exactly when some job meets the rule above, and it has the right count and the right worst
-  job. That the figures are those of the run with control, and how they're printed, is only tested.
+Pages, sizes and the warning:
+- The page tables renumber a job's pages to save space. A page keeps its number, and no other page shares it.
 - A page table counts each page that it has loaded once, however often the page is evicted and read back.
-  That this count is the job's pages used is only tested, as is its largest estimate.
+- A sample counts just the pages that were recorded in its last `window` intervals.
+- For any count that a sample gives, the estimate is the larger of the size and the count until the size
+  lapses, and then the count.
+- For any figures of the jobs, there's a warning exactly when some job meets the warning's rule, and it has
+  the right count and the right worst job.
 
-The proofs don't show that a run ends, that it never panics, or that control makes anything faster. They
-rely on these checks, which are made as it runs: a page is loaded only if it's absent and evicted only if
-it's resident, a job that arrives is new to the scheduler, a job that's chosen to leave is running, and
-one that's chosen to come in is waiting. So is the job that's found to be the most urgent, and one is found
-whenever any job waits.
+### Checked as it runs
+The proofs rely on these checks, and the program would stop with a panic if one failed:
+- A page is loaded only if it's absent, and evicted only if it's resident.
+- A job that arrives is new to the scheduler, and a job that's chosen to leave is running.
 
-Also only tested:
-- That an overload is relieved, who is parked, and that no more are than it takes.
-- That the scheduler gets the script's importance, and that patience changes nothing when it's 0 or
-  without control.
-- That a fault brings its page in, which page is evicted, the timing, and that both runs make the same
-  references.
-- The script reader and the report.
-- How much real memory and time a run takes.
-- That delaying every arrival changes only the ticks that are printed.
+### Only tested
+The proofs don't show that a run ends, that it never panics, or that control makes anything faster. The
+following are only tested too.
+
+Waiting:
+- No job is starved. **No limit on a wait is proved, even with patience.** On generated mixes, each long job
+  has to run again within a fixed time while short jobs keep arriving, which holds only while the machine
+  keeps up with them. With patience and a review at every tick, no wait in those mixes may outlast the
+  patience by more than about a stay for each long job.
+- Reviews happen when they should, and a running job's stay is never renewed. So the rule that importance
+  never keeps an overdue job out rests partly on tests.
+- When no job is overdue, the one that a review considers next is the most urgent.
+
+Parking:
+- An overload is relieved, the right jobs are parked, and no more of them are than it takes.
+- An overload can park a job that has just started.
+
+The simulation:
+- The kernel records each reference, samples on time with the script's `window`, and passes the count to the
+  scheduler. It applies the script's sizes and importances.
+- A fault brings its page in, the right page is evicted, the queues keep their order, and the timing is right.
+- Each job makes all its references, and the same ones in both runs.
+- Sizes and patience change nothing without control, and a patience of 0 changes nothing at all.
+- Delaying every arrival changes only the ticks that are printed.
+
+Input and output:
+- The script and `--set` are read correctly, and only `--moves` asks the kernel to list its moves.
+- The report has the right figures, including `ticks held` and `measured`, and prints them correctly.
+- The warning is given the figures of the run with control, including pages used and the largest estimate.
+- A run takes no more real memory, and a crowd no more time, than the tests allow.
 
 On generated workloads, with and without sizes, patience and a stream of arrivals, every time, count and
-decision has to match a plain tick-by-tick model (src/model/). On those with no stream or patience,
-so does the warning's text.
+decision has to match a plain tick-by-tick model. On those with no stream or patience, so does the warning.
 
-Starvation is only tested too. On generated mixes, each long job, held or parked, has to run again within
-a fixed time while short jobs keep arriving. That holds only while the machine keeps up with them. If a
-backlog keeps growing, a light job can be out until the arrivals stop. With patience and a
-review at every tick, no wait in those mixes may outlast it by more than about a stay for each long job,
-whatever their importance.
+## Finding your way in the code
+| Where | What's there |
+|-|-|
+| src/main.stet, script.stet and report.stet | The command line, the script reader and the report |
+| src/kernel.stet | The simulated machine, whose claims use the terms in kernel_rules.stet |
+| src/scheduler.stet | Who sits out, whose claims use the terms in scheduler_rules.stet |
+| src/priority.stet, tournament.stet and bracket.stet | The orders of leaving and returning, and how the most urgent job is found |
+| src/end_to_end/ | Tests of the whole command, by subject, with their reports in saved/ |
+| src/model/ | The tick-by-tick model, the generated workloads, and the tests that use them |
+| test/ and slow/ | Scripts that run the built program, on this page's examples and on large inputs |
+| NOTES.md | The rules that must always hold, and the finer ones that this page leaves out |

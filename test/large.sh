@@ -59,3 +59,27 @@ stream 0 | "$PROGRAM" > out
 expect_line '^mean completion +29,372 +3,029,274$'
 stream 250 | "$PROGRAM" --set size=100 > out
 expect_line '^mean completion +29,372 +213,970$'
+
+# The README's other figures for when control does badly: sizes that lapse, too long a sample, and
+# the least stay that it advises.
+alternating_jobs() {
+  for job in 1 2 3 4; do
+    printf 'job j%s\nrepeat 200\nwrite 0-999\nread 3000 among 0-9\nend\n' "$job"
+  done
+}
+
+alternating_jobs | "$PROGRAM" --set memory=2000 --set size=1000 > out
+expect_line '^mean completion .* 25,671,103$'
+alternating_jobs | "$PROGRAM" --set memory=2000 --set sample=500 > out
+expect_line '^mean completion .* 4,120,713$'
+
+sweeping_jobs 2000 100 100 | "$PROGRAM" --set memory=100000 > out
+expect_line '^mean completion .* 38,998,559$'
+sweeping_jobs 2000 100 100 | "$PROGRAM" --set memory=100000 --set sample=12500 > out
+expect_line '^mean completion .* 999,950,026$'
+
+sweeping_jobs 12 20000 200 1 write > writers
+"$PROGRAM" writers --set memory=1000 --set patience=20000 > out
+expect_line '^mean completion .* 57,695,039$'
+"$PROGRAM" writers --set memory=1000 --set patience=20000 --set stay=200000 > out
+expect_line '^mean completion .* 82,979,135$'
