@@ -27,11 +27,7 @@ pub fn Bracket.set(edit self, leaf: Size, entrant: Standing?) {
     @entrant(other) == if other == leaf { entrant } else { (old self).entrant(other) }
   }
 
-  while leaf >= @nodes.size / 2 {
-    invariant every other: Size { @entrant(other) == (old self).entrant(other) }
-
-    @double()
-  }
+  while leaf >= @nodes.size / 2 { @double() }
 
   var at = @nodes.size / 2 + leaf
   @nodes[at].winner = entrant
@@ -77,6 +73,7 @@ pub fn Bracket.winner(edit self, now: Ticks) -> Standing? {
   @nodes[1].winner
 }
 
+// Brings a node up to date. Its winner may change, so its parent has to be replayed next.
 fn replay(edit nodes: [Node], at: Size, now: Ticks) {
   proved require has_lasting_leaves(nodes) and 1 <= at < nodes.size / 2
   claim has_same_leaves(old nodes, nodes)
@@ -148,27 +145,23 @@ spec fn upsets_only(before: [Node], after: [Node], upset: Int) -> Bool {
     }
 }
 
+// What an up-to-date node has came from a leaf.
 proof fn winner_is_an_entrant(bracket: Bracket, at: Int) {
   require 1 <= at < bracket.nodes.size and bracket.nodes[at].until != out_of_date
   claim any leaf: Size { bracket.entrant(leaf) == bracket.nodes[at].winner }
   decreases bracket.nodes.size - at
 
   if at < bracket.nodes.size / 2 {
-    prove follows_children(bracket.nodes, at)
     winner_is_an_entrant(bracket, 2 * at)
     winner_is_an_entrant(bracket, 2 * at + 1)
-  } else {
-    prove bracket.entrant(at - bracket.nodes.size / 2) == bracket.nodes[at].winner
   }
 }
 
+// If the root is up to date, so is every node, and the root has a winner if any does.
 proof fn reaches_root(bracket: Bracket, at: Int) {
   require 1 <= at < bracket.nodes.size and bracket.nodes[1].until != out_of_date
   claim bracket.nodes[at].until != out_of_date
   claim bracket.nodes[at].winner is none or bracket.nodes[1].winner is not none
 
-  if at > 1 {
-    reaches_root(bracket, at / 2)
-    prove follows_children(bracket.nodes, at / 2)
-  }
+  if at > 1 { reaches_root(bracket, at / 2) }
 }

@@ -89,6 +89,8 @@ inline fn run_to_end(workload: Workload, control: Control, lists_moves: Bool) ->
   loop {
     // Each step relies on this, and has to restore it.
     invariant kernel.is_sound()
+
+    // With no move there's no hold and no parking, since `is_sound` has only a move keep a job out.
     invariant if control is :off { kernel.moves.is_empty() }
 
     // No move takes up memory unless the caller asked for the list.
